@@ -1,0 +1,23 @@
+# Notes
+
+## Open questions about the spec
+- **What is the demand?** The spec doesn't list it among the adviser's figures. The plan gives the
+  litres of wash water a day, how hot it must be and the burner's efficiency.
+- **Which temperature is the month's?** One figure is used for both the slurry and the cold water.
+  The tank is unheated, so none of its gas goes to warming it.
+- **Which two-stage model?** The spec names none. This is the usual one for a stirred tank: Monod
+  growth for the acid formers, and Haldane growth, which too much acid slows, for the methane
+  formers. It has no pH, alkalinity or ammonia.
+- **What if a month has two stable solutions, one working and one sour?** It is labeled working and
+  its gas counts, since the spec only rules out unstable solutions. The report calls it fragile.
+  Should a fragile month bar a tank from being recommended?
+- **Is the smallest adequate size one of the adviser's sizes?** It is taken to be. Sizes between
+  them aren't tried.
+
+## Rules that must always hold
+1. Each of the twelve months is labeled exactly once as working, sour, washed out or unsolved.
+2. Gas from an unstable solution never counts toward demand.
+3. A tank is recommended only if it meets demand in every month.
+4. The recommended tank is the smallest adequate one, and if any is adequate, one is recommended.
+5. The tank works just below the feed rate that is said to sour it, and is sour just above it.
+6. No month is promised more methane than its dung holds.
