@@ -1,0 +1,74 @@
+// Growth matches the losses of 0.25 a day on 2 g/L of food.
+const monod = Stage {
+  flush_rate: 0.125,
+  supply: 10.0,
+  max_growth: 0.75,
+  half_saturation: 4.0,
+  inhibition: none,
+  decay: 0.125,
+  cell_yield: 0.25,
+}
+
+// Growth matches the losses on 1 g/L and on 16 g/L, and peaks at 0.4375 a day on 4 g/L.
+const haldane = Stage { ..monod, supply: 20.0, max_growth: 1.3125, inhibition: 4.0 }
+
+fn has_states(stage: Stage, expected: [(F64, F64)]) -> Bool {
+  states = stage.steady_states()
+  if states.size != expected.size { return false }
+  for i, (food, cells) in expected {
+    if (states[i].food - food).abs() > 1e-12 or (states[i].cells - cells).abs() > 1e-12 {
+      return false
+    }
+  }
+
+  true
+}
+
+test "steady states that were worked out by hand" {
+  expect has_states(monod, [(2.0, 1.0), (10.0, 0.0)])
+  expect has_states(haldane, [(1.0, 2.375), (16.0, 0.5), (20.0, 0.0)])
+}
+
+test "microbes can't live on more food than they are given" {
+  expect has_states(Stage { ..haldane, supply: 9.0 }, [(1.0, 1.0), (9.0, 0.0)])
+  expect has_states(Stage { ..haldane, supply: 0.5 }, [(0.5, 0.0)])
+  expect has_states(Stage { ..monod, supply: 0.0 }, [(0.0, 0.0)])
+}
+
+test "microbes that are flushed out faster than they can grow are gone" {
+  expect has_states(Stage { ..monod, flush_rate: 0.625 }, [(10.0, 0.0)])
+  expect has_states(Stage { ..haldane, flush_rate: 0.32 }, [(20.0, 0.0)])
+}
+
+test "the two living states merge at the peak of growth" {
+  expect has_states(Stage { ..haldane, flush_rate: 0.4375, decay: 0.0 }, [(4.0, 4.0), (20.0, 0.0)])
+}
+
+test "the balance check rejects states that aren't steady" {
+  expect monod.is_balanced(State { food: 2.0, cells: 1.0 })
+  expect not monod.is_balanced(State { food: 2.0, cells: 1.001 })
+  expect not monod.is_balanced(State { food: 9.0, cells: 0.0 })
+  expect not monod.is_balanced(State { food: 4.0, cells: 0.5 })  // Only the food is steady.
+  expect not monod.is_balanced(State { food: each(F64.nan(), F64.infinity()), cells: 0.0 })
+}
+
+type Level = Int where 1 <= it <= 100
+
+data Sample { flush: Level, supply: Level, growth: Level, half: Level, inhibition: Level? }
+
+fn Sample.stage(self) -> Stage {
+  Stage {
+    flush_rate: F64(@flush) / 400.0,
+    supply: F64(@supply) / 2.0,
+    max_growth: F64(@growth) / 50.0,
+    half_saturation: F64(@half) / 10.0,
+    inhibition: @inhibition.map(level => F64(level) / 5.0),
+    decay: 0.02,
+    cell_yield: 0.1,
+  }
+}
+
+test "every steady state is balanced" (sample: Sample) {
+  stage = sample.stage()
+  expect stage.steady_states().all(state => stage.is_balanced(state))
+}
