@@ -75,3 +75,45 @@ pub fn Stage.is_balanced(self, state: State) -> Bool {
   cell_error = if state.is_alive() { (growth / @loss_rate() - 1.0).abs() } else { 0.0 }
   food_error.is_finite() and food_error <= tolerance * @supply and cell_error <= tolerance
 }
+
+// The derivative of `growth`.
+fn Stage.growth_slope(self, food: F64) -> F64 {
+  inhibited = @inhibition_term(food)
+  divisor = @half_saturation + food + inhibited
+  @max_growth * ((@half_saturation - inhibited) / divisor) / divisor
+}
+
+// A state is undecided if it's too close to a tipping point to call, or isn't balanced.
+pub type Stability = stable | unstable | undecided
+
+// Says whether a small disturbance dies away, by the eigenvalues of the balances' Jacobian.
+pub fn Stage.stability(self, state: State) -> Stability {
+  claim if result != :undecided { @is_balanced(state) }
+
+  if not @is_balanced(state) { return :undecided }
+
+  // Time is measured against the loss rate, so that one tolerance suits every tank.
+  growth = @growth(state.food) / @loss_rate()
+  response = @growth_slope(state.food) / @loss_rate() * state.cells / @cell_yield
+  food_on_food = -@flush_rate / @loss_rate() - response
+  cells_on_cells = growth - 1.0
+  coupling = growth * response
+
+  if are_eigenvalues_below(-tolerance, food_on_food, cells_on_cells, coupling) == true {
+    :stable
+  } else if are_eigenvalues_below(tolerance, food_on_food, cells_on_cells, coupling) == false {
+    :unstable
+  } else {
+    :undecided
+  }
+}
+
+// The Routh-Hurwitz test, for whether both eigenvalues of a 2 by 2 matrix have real parts below
+// `bound`. Its diagonal is `first` and `second`, and its other two entries multiply to `-coupling`.
+// Returns none if the arithmetic overflows.
+fn are_eigenvalues_below(bound: F64, first: F64, second: F64, coupling: F64) -> Bool? {
+  diagonal_sum = (first - bound) + (second - bound)
+  determinant = (first - bound) * (second - bound) + coupling
+  if not diagonal_sum.is_finite() or not determinant.is_finite() { return none }
+  diagonal_sum < 0.0 and determinant > 0.0
+}

@@ -72,3 +72,58 @@ test "every steady state is balanced" (sample: Sample) {
   stage = sample.stage()
   expect stage.steady_states().all(state => stage.is_balanced(state))
 }
+
+fn stabilities(stage: Stage) -> List<Stability> {
+  stage.steady_states().map(state => stage.stability(state))
+}
+
+test "an empty tank is stable only if a few microbes couldn't grow in it" {
+  expect stabilities(monod) == [:stable, :unstable]
+  expect stabilities(Stage { ..monod, supply: 1.0 }) == [:stable]
+}
+
+test "an unstable state lies between a healthy tank and one that acid keeps empty" {
+  expect stabilities(haldane) == [:stable, :unstable, :stable]
+  expect stabilities(Stage { ..haldane, supply: 9.0 }) == [:stable, :unstable]
+}
+
+test "a state at a tipping point is undecided" {
+  expect stabilities(Stage { ..monod, supply: 2.0 }) == [:undecided]
+  expect stabilities(Stage { ..haldane, flush_rate: 0.3125 }) == [:undecided, :stable]
+}
+
+test "a state that isn't steady is undecided" {
+  expect monod.stability(State { food: 2.0, cells: 1.5 }) == :undecided
+}
+
+// Nudges a state, follows the balances through time, and returns how many times further from the
+// state the cells end up than they began. It shares no code with the solver.
+fn drift_after_nudge(stage: Stage, start: State) -> F64 {
+  nudge = 1e-7
+  step = 0.02
+  var food = start.food, cells = start.cells + nudge
+  for _ in 0..200_000 {
+    inhibited = food * food / (stage.inhibition else F64.infinity())
+    growth = stage.max_growth * food / (stage.half_saturation + food + inhibited)
+    food += step * (stage.flush_rate * (stage.supply - food) - growth * cells / stage.cell_yield)
+    cells += step * (growth - stage.flush_rate - stage.decay) * cells
+  }
+
+  (cells - start.cells).abs() / nudge
+}
+
+test "a nudge dies away from a stable state, and grows from an unstable one" {
+  stage = Stage {
+    ..haldane,
+    flush_rate: each(0.02, 0.1, 0.3, 0.7),
+    supply: each(0.3, 3.0, 30.0),
+    inhibition: each(none, 0.7, 4.0),
+    decay: each(0.0, 0.05),
+  }
+
+  for state in stage.steady_states() {
+    drift = drift_after_nudge(stage, state)
+    expect drift < 0.1 or drift > 10.0
+    expect stage.stability(state) == if drift < 1.0 { :stable } else { :unstable }
+  }
+}
