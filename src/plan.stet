@@ -1,0 +1,64 @@
+// The adviser's figures. Each one's range is checked as the plan is read.
+import json { Json }
+
+pub type Positive = F64 where it > 0.0, "must be above 0"
+pub type NonNegative = F64 where it >= 0.0, "can't be negative"
+pub type Celsius = F64 where 0.0 <= it <= 100.0, "must be from 0 to 100, where water is liquid"
+pub type Efficiency = F64 where 0.0 < it <= 1.0, "must be above 0 and at most 1"
+pub type CellYield = F64 where 0.0 < it < 1.0, "must be above 0 and below 1"
+pub type Theta = F64 where it >= 1.0, "must be at least 1"
+pub type Temperatures = List<Celsius> where it.size == 12, "must list 12 months"
+pub type TankSizes = List<Positive> where it.size > 0, "must list at least one size"
+
+pub table Month | title: Str  | days: Int {
+  january       | "January"   | 31
+  february      | "February"  | 28
+  march         | "March"     | 31
+  april         | "April"     | 30
+  may           | "May"       | 31
+  june          | "June"      | 30
+  july          | "July"      | 31
+  august        | "August"    | 31
+  september     | "September" | 30
+  october       | "October"   | 31
+  november      | "November"  | 30
+  december      | "December"  | 31
+}
+
+pub data Feed {
+  dung_kg_per_day: Positive,
+  water_litres_per_kg: NonNegative,
+  degradable_g_per_kg: NonNegative,
+  acids_g_per_kg: NonNegative,
+}
+
+pub data WashWater { litres_per_day: Positive, hot_c: Celsius, burner_efficiency: Efficiency }
+
+pub data Microbes {
+  max_growth_per_day: Positive,
+  half_saturation_g_per_l: Positive,
+  decay_per_day: NonNegative,
+  cell_yield: CellYield,
+  best_c: Celsius,
+  theta: Theta,
+  lethal_c: Celsius,
+} where best_c < lethal_c, "lethal_c must be above best_c"
+
+pub data Plan is Json {
+  feed: Feed,
+  temperatures_c: Temperatures,
+  tank_sizes_m3: TankSizes,
+  wash_water: WashWater,
+  acid_formers: Microbes,
+  methane_formers: Microbes,
+  acid_inhibition_g_per_l: Positive,
+}
+
+// Reads JSON that may have comments. A misspelled or missing figure is an error, since a default
+// would be a guess that the adviser never sees.
+pub fn parse_plan(source: [u8]) -> Plan {
+  document = json.parse_with(source, json.Options { allow_comments: true })
+  document.root().decode_strict<Plan>(accepts_non_finite: false)
+}
+
+pub fn Plan.temperature(self, month: Month) -> Celsius { @temperatures_c[Int(month)] }

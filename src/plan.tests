@@ -1,0 +1,43 @@
+import ./samples { village_json }
+
+test "the example is read, with January first" {
+  plan = parse_plan(village_json())
+  expect plan.feed.dung_kg_per_day == 200.0
+  expect plan.tank_sizes_m3 == [2.0, 6.0, 10.0, 14.0, 20.0]
+  expect plan.temperature(:january) == 20.0 and plan.temperature(:december) == 21.0
+}
+
+expect Month.all.sum(month => month.days) == 365
+
+// Returns the message for the example with one piece of its text replaced.
+fn refusal(before: Str, after: Str) -> Text {
+  _ = parse_plan(village_json().replace(before, after)) catch e { return e.public_message() }
+  "accepted"
+}
+
+test "a figure that's out of range is refused by name" {
+  expect refusal(": 200", ": 0") == `"feed.dung_kg_per_day": must be above 0`
+  expect refusal(": 80", ": -1") == `"feed.degradable_g_per_kg": can't be negative`
+  expect refusal("[2, 6", "[2, -6") == `"tank_sizes_m3[1]": must be above 0`
+  expect refusal("[20, 23", "[20, -3")
+    == `"temperatures_c[1]": must be from 0 to 100, where water is liquid`
+  expect refusal("0.55", "55") == `"wash_water.burner_efficiency": must be above 0 and at most 1`
+  expect refusal("0.05", "1") == `"methane_formers.cell_yield": must be above 0 and below 1`
+  expect refusal("1.07", "0.9") == `"acid_formers.theta": must be at least 1`
+  expect refusal(": 45", ": 35") == `"methane_formers": lethal_c must be above best_c`
+}
+
+test "a plan has twelve months and at least one tank" {
+  expect refusal("[20, ", each("[", "[20, 20, ")) == `"temperatures_c": must list 12 months`
+  expect refusal("[2, 6, 10, 14, 20]", "[]") == `"tank_sizes_m3": must list at least one size`
+}
+
+test "a number that isn't finite is refused" {
+  expect refusal(": 200", each(": 1e999", `: "Infinity"`, `: "NaN"`))
+    .starts_with(`"feed.dung_kg_per_day"`)
+}
+
+test "a misspelled or missing name is refused" {
+  expect refusal("hot_c", "hot") == `"wash_water.hot": isn't allowed here. Did you mean hot_c?`
+  expect refusal(`"hot_c": 70,`, "") == `"wash_water.hot_c": is needed`
+}
