@@ -67,6 +67,9 @@ pub fn Stage.steady_states(self) -> List<State> {
   states + [State { food: @supply, cells: 0.0 }]
 }
 
+// What the microbes make from a litre of feed: the food that they eat, less what becomes cells.
+pub fn Stage.product(self, state: State) -> F64 { (@supply - state.food) * (1.0 - @cell_yield) }
+
 // Puts a state back into the two balances. This is false if the arithmetic has overflowed.
 pub fn Stage.is_balanced(self, state: State) -> Bool {
   growth = @growth(state.food)

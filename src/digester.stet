@@ -1,0 +1,107 @@
+// The two stages together. Acid formers turn dung into acids, and methane formers turn those into
+// methane. Whatever COD a population eats and doesn't keep as cells, it passes on.
+import ./plan { Celsius, Microbes, Plan }
+import ./stage { Stability, Stage, State }
+
+// At 0 °C and one atmosphere.
+const methane_litres_per_g = 0.35
+
+// What varies between the balances that are solved for one plan.
+pub data Conditions { tank_m3: F64, dung_kg_per_day: F64, temperature_c: Celsius }
+
+pub data Solution {
+  acid_formers: State,
+  methane_formers: State,  // Their food is the acid in the tank.
+  stability: Stability,
+  methane_m3_per_day: F64,
+}
+
+// A kilogram of dung takes up a litre.
+fn slurry_litres_per_kg(plan: Plan) -> F64 { 1.0 + plan.feed.water_litres_per_kg }
+
+pub fn slurry_litres_per_day(plan: Plan, dung_kg_per_day: F64) -> F64 {
+  dung_kg_per_day * slurry_litres_per_kg(plan)
+}
+
+fn max_growth_at(microbes: Microbes, temperature_c: Celsius) -> F64 {
+  share = if temperature_c <= microbes.best_c {
+    microbes.theta.pow(temperature_c - microbes.best_c)
+  } else if temperature_c < microbes.lethal_c {
+    (microbes.lethal_c - temperature_c) / (microbes.lethal_c - microbes.best_c)
+  } else {
+    0.0
+  }
+
+  microbes.max_growth_per_day * share
+}
+
+fn stage_of(plan: Plan, conditions: Conditions, microbes: Microbes, supply: F64) -> Stage {
+  Stage {
+    flush_rate: slurry_litres_per_day(plan, conditions.dung_kg_per_day) / 1000.0
+      / conditions.tank_m3,
+    supply,
+    max_growth: max_growth_at(microbes, conditions.temperature_c),
+    half_saturation: microbes.half_saturation_g_per_l,
+    inhibition: none,
+    decay: microbes.decay_per_day,
+    cell_yield: microbes.cell_yield,
+  }
+}
+
+pub fn acid_stage(plan: Plan, conditions: Conditions) -> Stage {
+  supply = plan.feed.degradable_g_per_kg / slurry_litres_per_kg(plan)
+  stage_of(plan, conditions, plan.acid_formers, supply)
+}
+
+// The second stage lives on what the first makes, and on the acids that come with the dung.
+pub fn methane_stage(plan: Plan, conditions: Conditions, acid_formers: State) -> Stage {
+  supply = plan.feed.acids_g_per_kg / slurry_litres_per_kg(plan)
+    + acid_stage(plan, conditions).product(acid_formers)
+  Stage {
+    ..stage_of(plan, conditions, plan.methane_formers, supply),
+    inhibition: plan.acid_inhibition_g_per_l,
+  }
+}
+
+// Nothing in the second stage acts on the first, so the Jacobian of all four balances is block
+// triangular, and its eigenvalues are just those of the two stages.
+table joint_stability(first: Stability, second: Stability) -> Stability {
+  :stable   | :stable   => :stable
+  :unstable | _         => :unstable
+  _         | :unstable => :unstable
+  _         | _         => :undecided
+}
+
+pub spec fn is_stable(plan: Plan, conditions: Conditions, solution: Solution) -> Bool {
+  acid_stage(plan, conditions).stability(solution.acid_formers) == :stable
+    and methane_stage(plan, conditions, solution.acid_formers).stability(solution.methane_formers)
+      == :stable
+}
+
+// Returns every steady solution, stable or not. There are at most six.
+pub fn find_solutions(plan: Plan, conditions: Conditions) -> List<Solution> {
+  claim every solution in result {
+    if solution.stability == :stable { is_stable(plan, conditions, solution) }
+  }
+
+  var solutions = List<Solution>()
+  first = acid_stage(plan, conditions)
+  litres_per_day = slurry_litres_per_day(plan, conditions.dung_kg_per_day)
+  for acid_formers in first.steady_states() {
+    second = methane_stage(plan, conditions, acid_formers)
+    for methane_formers in second.steady_states() {
+      solutions.push(Solution {
+        acid_formers,
+        methane_formers,
+        stability: joint_stability(
+          first.stability(acid_formers),
+          second.stability(methane_formers),
+        ),
+        methane_m3_per_day: litres_per_day * second.product(methane_formers) * methane_litres_per_g
+          / 1000.0,
+      })
+    }
+  }
+
+  solutions
+}
