@@ -1,0 +1,76 @@
+// Chooses a month's label from its steady solutions.
+import ./digester { Conditions, Solution, find_solutions, is_stable }
+import ./plan { Plan }
+
+pub type Outcome =
+  | working(Solution)
+  | sour        // Acid formers live, and methane formers don't.
+  | washed_out  // Neither lives.
+  | unsolved    // A solution that might decide the label couldn't be shown stable or unstable.
+
+pub fn Outcome.label(self) -> Str {
+  match self {
+    :working(_) => "working"
+    :sour => "sour"
+    :washed_out => "washed out"
+    :unsolved => "unsolved"
+  }
+}
+
+// The gas that counts toward demand.
+pub fn Outcome.methane_m3_per_day(self) -> F64 {
+  if self is :working(solution) { solution.methane_m3_per_day } else { 0.0 }
+}
+
+fn can_be_relied_on(solution: Solution) -> Bool {
+  solution.stability == :stable
+    and solution.methane_formers.is_alive()
+    and solution.methane_m3_per_day.is_finite()
+}
+
+fn classify(solutions: [Solution]) -> Outcome {
+  claim (result is :working(_)) == solutions.any(solution => can_be_relied_on(solution))
+  claim if result is :working(chosen) {
+    can_be_relied_on(chosen) and any solution in solutions { identical(solution, chosen) }
+  }
+
+  // A tank is never written off while it might have a stable solution that makes gas.
+  claim if result is :sour | :washed_out {
+    every solution in solutions {
+      if solution.methane_formers.is_alive() { solution.stability == :unstable }
+    }
+  }
+
+  if solutions.first_where(solution => can_be_relied_on(solution)) is some(solution) {
+    return :working(solution)
+  }
+
+  is_in_doubt = solutions.any(solution => match solution.stability {
+    :stable => solution.methane_formers.is_alive()  // Its gas has overflowed.
+    :unstable => false
+    :undecided => true
+  })
+
+  if is_in_doubt { return :unsolved }
+
+  settled = solutions.first_where(solution => solution.stability == :stable) else return :unsolved
+  if settled.acid_formers.is_alive() { :sour } else { :washed_out }
+}
+
+pub fn find_outcome(plan: Plan, conditions: Conditions) -> Outcome {
+  // Gas from an unstable solution never counts.
+  claim result.methane_m3_per_day() == 0.0
+    or (result is :working(solution) and is_stable(plan, conditions, solution))
+  claim if result is :working(solution) { is_stable(plan, conditions, solution) }
+
+  classify(find_solutions(plan, conditions))
+}
+
+// A tank that works is fragile if it could also stay without methane formers. Then a shock, or a
+// start with too few of them, can leave it sour at the very same feed.
+pub fn is_fragile(plan: Plan, conditions: Conditions) -> Bool {
+  solutions = find_solutions(plan, conditions)
+  classify(solutions) is :working(_) and solutions.any(solution => {
+    not solution.methane_formers.is_alive() and solution.stability != :unstable
+  })
+}
