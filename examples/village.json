@@ -11,7 +11,7 @@
   // January to December, for both the slurry and the cold water.
   "temperatures_c": [20, 23, 27, 31, 34, 33, 30, 29, 29, 28, 25, 21],
 
-  "tank_sizes_m3": [2, 6, 10, 14, 20],
+  "tank_sizes_m3": [2, 6, 8, 10, 14],
 
   "wash_water": {
     "litres_per_day": 300,

@@ -3,7 +3,7 @@ import ./samples { village_json }
 test "the example is read, with January first" {
   plan = parse_plan(village_json())
   expect plan.feed.dung_kg_per_day == 200.0
-  expect plan.tank_sizes_m3 == [2.0, 6.0, 10.0, 14.0, 20.0]
+  expect plan.tank_sizes_m3 == [2.0, 6.0, 8.0, 10.0, 14.0]
   expect plan.temperature(:january) == 20.0 and plan.temperature(:december) == 21.0
 }
 
@@ -29,7 +29,7 @@ test "a figure that's out of range is refused by name" {
 
 test "a plan has twelve months and at least one tank" {
   expect refusal("[20, ", each("[", "[20, 20, ")) == `"temperatures_c": must list 12 months`
-  expect refusal("[2, 6, 10, 14, 20]", "[]") == `"tank_sizes_m3": must list at least one size`
+  expect refusal("[2, 6, 8, 10, 14]", "[]") == `"tank_sizes_m3": must list at least one size`
 }
 
 test "a number that isn't finite is refused" {

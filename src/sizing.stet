@@ -1,0 +1,83 @@
+// Takes each tank through the year, and picks the smallest that always heats the wash water.
+import ./digester { Conditions, is_stable }
+import ./outcome { Outcome, find_outcome }
+import ./plan { Month, Plan }
+
+const water_kj_per_litre_degree = 4.186
+
+// The lower heating value, at 0 °C and one atmosphere.
+const methane_kj_per_m3 = 35_800.0
+
+// The methane that heats a day's wash water from the month's temperature.
+pub fn demand_m3_per_day(plan: Plan, month: Month) -> F64 {
+  water = plan.wash_water
+  degrees = max(water.hot_c - plan.temperature(month), 0.0)
+  water.litres_per_day * degrees * water_kj_per_litre_degree / methane_kj_per_m3
+    / water.burner_efficiency
+}
+
+pub fn conditions_in(plan: Plan, tank_m3: F64, month: Month) -> Conditions {
+  Conditions {
+    tank_m3,
+    dung_kg_per_day: plan.feed.dung_kg_per_day,
+    temperature_c: plan.temperature(month),
+  }
+}
+
+pub data TankMonth { month: Month, outcome: Outcome, demand_m3_per_day: F64 }
+
+pub fn TankMonth.meets_demand(self) -> Bool {
+  @outcome is :working(_) and @outcome.methane_m3_per_day() >= @demand_m3_per_day
+}
+
+pub type TankYear { pub readonly tank_m3: F64, pub readonly months: List<TankMonth> }
+  // Each of the twelve months is there exactly once, in the calendar's order.
+  claim @months.size == 12
+  claim every i in 0..12 { Int(@months[i].month) == i }
+
+pub fn TankYear.is_adequate(self) -> Bool { @months.all(month => month.meets_demand()) }
+
+// The tank has a stable solution in this month, whose gas covers the month's demand.
+spec fn heats_water(plan: Plan, tank_m3: F64, month: Month) -> Bool {
+  conditions = conditions_in(plan, tank_m3, month)
+  find_outcome(plan, conditions) is :working(solution)
+    and is_stable(plan, conditions, solution)
+    and solution.methane_m3_per_day >= demand_m3_per_day(plan, month)
+}
+
+spec fn heats_water_all_year(plan: Plan, tank_m3: F64) -> Bool {
+  every month: Month { heats_water(plan, tank_m3, month) }
+}
+
+fn assess_month(plan: Plan, tank_m3: F64, month: Month) -> TankMonth {
+  claim result.month == month
+  claim result.meets_demand() == heats_water(plan, tank_m3, month)
+
+  TankMonth {
+    month,
+    outcome: find_outcome(plan, conditions_in(plan, tank_m3, month)),
+    demand_m3_per_day: demand_m3_per_day(plan, month),
+  }
+}
+
+pub fn assess_tank(plan: Plan, tank_m3: F64) -> TankYear {
+  claim identical(result.tank_m3, tank_m3)
+  claim result.is_adequate() == heats_water_all_year(plan, tank_m3)
+
+  var months = List<TankMonth>()
+  for month in Month.all { months.push(assess_month(plan, tank_m3, month)) }
+  TankYear { tank_m3, months }
+}
+
+// Returns the smallest of the plan's sizes that meets demand in every month.
+pub fn recommend(plan: Plan) -> F64? {
+  claim if result is some(chosen) {
+    plan.tank_sizes_m3.has(chosen) and heats_water_all_year(plan, chosen)
+  }
+
+  claim every size in plan.tank_sizes_m3 {
+    if heats_water_all_year(plan, size) { result is some(chosen) and chosen <= size }
+  }
+
+  plan.tank_sizes_m3.filter(size => assess_tank(plan, size).is_adequate()).min()
+}

@@ -1,0 +1,49 @@
+import ./samples { Variation, village }
+
+test "colder water takes more gas" {
+  // 300 litres warmed by 50 degrees take 62.79 MJ, and a cubic metre gives the water 19.69 MJ.
+  expect demand_m3_per_day(village(), :january).is_near(3.1889, 1e-4)
+  expect demand_m3_per_day(village(), :may).is_near(2.2960, 1e-4)
+}
+
+// By hand, January's gas is 3.66 m³ a day from 10 m³, and 3.11 from 8 m³.
+test "the example needs 10 m³, since 8 m³ works all year but falls short in January" {
+  expect recommend(village()) == 10.0
+  months = assess_tank(village(), 8.0).months
+  expect months.all(month => month.outcome is :working(_))
+  expect months.filter(month => not month.meets_demand()).map(month => month.month) == [:january]
+}
+
+test "the sizes may be in any order, or repeated" {
+  expect recommend(Plan { ..village(), tank_sizes_m3: [20.0, 6.0, 14.0, 14.0, 16.0] }) == 14.0
+}
+
+test "one bad month rules out every tank" {
+  var plan = village()
+  plan.temperatures_c[each(0..12)] = each(2.0, 47.0, 60.0)
+  expect recommend(plan) is none
+}
+
+test "a tank that doesn't work isn't recommended, even if no gas is needed" {
+  var plan = village()
+  plan.wash_water.hot_c = 15.0
+  expect demand_m3_per_day(plan, :january) == 0.0
+  expect recommend(Plan { ..plan, tank_sizes_m3: [2.0, 6.0, 14.0] }) == 14.0
+}
+
+test "gas that exactly equals demand meets it" {
+  january = assess_tank(village(), 14.0).months[0]
+  gas = january.outcome.methane_m3_per_day()
+  expect TankMonth { ..january, demand_m3_per_day: gas }.meets_demand()
+  expect not TankMonth { ..january, demand_m3_per_day: gas.nextafter(99.0) }.meets_demand()
+}
+
+test "a larger tank never makes less gas" (variation: Variation) {
+  plan = variation.plan()
+  small = assess_tank(plan, plan.tank_sizes_m3[0])
+  large = assess_tank(plan, plan.tank_sizes_m3[0] * 1.37)
+  for i, month in large.months {
+    expect month.outcome == :unsolved
+      or month.outcome.methane_m3_per_day() >= small.months[i].outcome.methane_m3_per_day()
+  }
+}
