@@ -1,12 +1,12 @@
 // The adviser's figures. Each one's range is checked as the plan is read.
 import json { Json }
 
-pub type Positive = F64 where it > 0.0, "must be above 0"
-pub type NonNegative = F64 where it >= 0.0, "can't be negative"
+pub type Positive = F64 where it > 0.0 and it.is_finite(), "must be above 0"
+pub type NonNegative = F64 where it >= 0.0 and it.is_finite(), "can't be negative"
 pub type Celsius = F64 where 0.0 <= it <= 100.0, "must be from 0 to 100, where water is liquid"
 pub type Efficiency = F64 where 0.0 < it <= 1.0, "must be above 0 and at most 1"
 pub type CellYield = F64 where 0.0 < it < 1.0, "must be above 0 and below 1"
-pub type Theta = F64 where it >= 1.0, "must be at least 1"
+pub type Theta = F64 where it >= 1.0 and it.is_finite(), "must be at least 1"
 pub type Temperatures = List<Celsius> where it.size == 12, "must list 12 months"
 pub type TankSizes = List<Positive> where it.size > 0, "must list at least one size"
 
