@@ -55,6 +55,8 @@ fn Stage.break_even_levels(self) -> List<F64> {
   [@half_saturation / half_sum, inhibition * half_sum]
 }
 
+pub fn Stage.supports_life(self) -> Bool { @break_even_levels().any(food => food < @supply) }
+
 // Returns every steady state: the living ones, largest population first, and then the empty tank.
 pub fn Stage.steady_states(self) -> List<State> {
   var states = List<State>()

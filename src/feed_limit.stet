@@ -1,0 +1,69 @@
+// Finds how much dung a day a tank can take, at the plan's dilution, before it stops working.
+import ./digester { Conditions, acid_stage, methane_stage }
+import ./outcome { Outcome, find_outcome }
+import ./plan { Celsius, Plan }
+
+// Feed rates are in kilograms of dung a day.
+pub type FeedLimit =
+  | sours_above(F64)
+  | washes_out_above(F64)  // The acid formers are gone too, so the tank doesn't pass through sour.
+  | never_works            // Methane formers can't live on any feed, however small.
+  | unsolved
+
+pub fn FeedLimit.kg_per_day(self) -> F64? {
+  match self {
+    :sours_above(feed) | :washes_out_above(feed) => feed
+    :never_works | :unsolved => none
+  }
+}
+
+// More feed flushes the tank faster, so methane formers need more acid, and acid formers make less
+// of it. So this is true up to one feed rate, and false beyond it.
+fn supports_methane_formers(plan: Plan, conditions: Conditions) -> Bool {
+  acid_stage(plan, conditions).steady_states().any(acid_formers => {
+    methane_stage(plan, conditions, acid_formers).supports_life()
+  })
+}
+
+// Positive floats are in the same order as their bits, so 63 halvings search them all.
+fn highest_supported_feed(plan: Plan, tank_m3: F64, temperature_c: Celsius) -> F64 {
+  var low = (0.0).bits(), high = F64.infinity().bits()
+  while high - low > 1 {
+    middle = low + (high - low) / 2
+    conditions = Conditions { tank_m3, dung_kg_per_day: F64.from_bits(middle), temperature_c }
+    if supports_methane_formers(plan, conditions) { low = middle } else { high = middle }
+  }
+
+  F64.from_bits(low)
+}
+
+pub fn find_feed_limit(plan: Plan, tank_m3: F64, temperature_c: Celsius) -> FeedLimit {
+  // The tank works on 0.1% less than the limit, and on 0.1% more it does what the limit says.
+  claim if result.kg_per_day() is some(feed) {
+    outcome_at(plan, tank_m3, temperature_c, feed * 0.999) is :working(_)
+  }
+
+  claim if result is :sours_above(feed) {
+    outcome_at(plan, tank_m3, temperature_c, feed * 1.001) is :sour
+  }
+
+  claim if result is :washes_out_above(feed) {
+    outcome_at(plan, tank_m3, temperature_c, feed * 1.001) is :washed_out
+  }
+
+  unfed = Conditions { tank_m3, dung_kg_per_day: 0.0, temperature_c }
+  if not supports_methane_formers(plan, unfed) { return :never_works }
+
+  // The search ignores stability, so its answer is checked by solving on both sides of it.
+  feed = highest_supported_feed(plan, tank_m3, temperature_c)
+  if outcome_at(plan, tank_m3, temperature_c, feed * 0.999) is not :working(_) { return :unsolved }
+  match outcome_at(plan, tank_m3, temperature_c, feed * 1.001) {
+    :sour => :sours_above(feed)
+    :washed_out => :washes_out_above(feed)
+    :working(_) | :unsolved => :unsolved
+  }
+}
+
+fn outcome_at(plan: Plan, tank_m3: F64, temperature_c: Celsius, dung_kg_per_day: F64) -> Outcome {
+  find_outcome(plan, Conditions { tank_m3, dung_kg_per_day, temperature_c })
+}

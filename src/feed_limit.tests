@@ -1,0 +1,57 @@
+import ./samples { Variation, village }
+
+test "a tank sours when it's flushed faster than methane formers can grow at their best" {
+  // They grow by at most 0.35 / (1 + 2 √(0.8 / 10)) a day, and decay by 0.01. At 2 litres of slurry
+  // for each kilogram, 5,000 kg replace the tank.
+  :sours_above(feed) = find_feed_limit(village(), 10.0, 35.0) else panic("the tank can sour")
+  expect feed.is_near(5000.0 * (0.223544 - 0.01), 0.01)
+
+  // At 0 °C they grow 1.09³⁵ times more slowly, which barely outpaces their decay.
+  :sours_above(cold_feed) = find_feed_limit(village(), 10.0, 0.0) else panic("the tank can sour")
+  expect cold_feed.is_near(5000.0 * (0.223544 / 20.41397 - 0.01), 0.01)
+}
+
+test "slow acid formers are flushed out along with the methane formers" {
+  var plan = village()
+  plan.feed.acids_g_per_kg = 0.0
+  plan.acid_formers.max_growth_per_day = 0.11  // On 40 g/L they grow by 0.08, and decay by 0.02.
+  plan.methane_formers.half_saturation_g_per_l = 0.001
+  :washes_out_above(feed) = find_feed_limit(plan, 10.0, 35.0) else panic("the tank washes out")
+  expect feed.is_near(5000.0 * 0.06, 0.01)
+}
+
+test "no feed suits a tank that's too cold or too hot, or dung with nothing in it" {
+  expect find_feed_limit(village(), 10.0, 45.0) == :never_works
+
+  var tender = village()
+  tender.methane_formers.theta = 1.11
+  expect find_feed_limit(tender, 10.0, 0.0) == :never_works
+
+  var plan = village()
+  plan.feed.degradable_g_per_kg = 0.0
+  plan.feed.acids_g_per_kg = 0.0
+  expect find_feed_limit(plan, 10.0, 30.0) == :never_works
+}
+
+test "microbes that don't decay can live in the cold, on little enough feed" {
+  var plan = village()
+  plan.acid_formers.decay_per_day = 0.0
+  plan.methane_formers.decay_per_day = 0.0
+  expect find_feed_limit(plan, 10.0, 0.0) is :sours_above(_)
+}
+
+test "a limit that's too large for a float is unsolved" {
+  expect find_feed_limit(village(), 1e308, 30.0) == :unsolved
+}
+
+test "a tank works on any feed below its limit, and on none above it" (variation: Variation) {
+  plan = variation.plan()
+  tank_m3 = plan.tank_sizes_m3[0]
+  celsius = plan.temperatures_c[0]
+  limit = find_feed_limit(plan, tank_m3, celsius)
+  expect limit != :unsolved
+  for share in [0.0013, 0.11, 0.53, 0.9999, 1.0001, 1.9, 11.0, 1300.0] {
+    outcome = outcome_at(plan, tank_m3, celsius, share * (limit.kg_per_day() else 1.0))
+    expect (outcome is :working(_)) == (limit != :never_works and share < 1.0)
+  }
+}
