@@ -1,12 +1,14 @@
 // The report that the adviser reads: a table for each tank, and then the recommendation.
 import unicode
 import ./digester { slurry_litres_per_day }
+import ./feed_limit { FeedLimit, find_feed_limit }
 import ./outcome { is_fragile }
 import ./plan { Month, Plan }
 import ./sizing { TankMonth, TankYear, assess_tank, conditions_in }
 
 const legend = """
   Gas is methane, in m³ at 0 °C and one atmosphere. Only a stable solution's gas is counted.
+  "Sours above" is the most dung, in kg a day at the same dilution, on which the tank can work.
   A fragile month works, but could stay sour after a shock, or a start with too little seed.
   """
 
@@ -14,6 +16,18 @@ fn distinct_sizes(plan: Plan) -> List<F64> {
   var sizes = plan.tank_sizes_m3.sorted()
   sizes.dedup()
   sizes
+}
+
+// This rounds down, so that the printed feed isn't one that sours the tank.
+fn feed_text(kg_per_day: F64) -> Text { (kg_per_day - kg_per_day % 0.1).to_fixed(1) }
+
+fn limit_text(limit: FeedLimit) -> Text {
+  match limit {
+    :sours_above(feed) => feed_text(feed)
+    :washes_out_above(feed) => "{feed_text(feed)} (washes out)"
+    :never_works => "never works"
+    :unsolved => "unsolved"
+  }
 }
 
 fn month_row(plan: Plan, tank_m3: F64, entry: TankMonth) -> List<Text> {
@@ -27,6 +41,7 @@ fn month_row(plan: Plan, tank_m3: F64, entry: TankMonth) -> List<Text> {
     gas.to_fixed(2),
     entry.demand_m3_per_day.to_fixed(2),
     if entry.meets_demand() { "yes" } else { "NO" },
+    limit_text(find_feed_limit(plan, tank_m3, conditions.temperature_c)),
     if is_fragile(plan, conditions) { "fragile" } else { "" },
   ]
 }
@@ -35,19 +50,35 @@ fn tank_section(plan: Plan, tank: TankYear) -> Text {
   days_held = tank.tank_m3 / slurry_litres_per_day(plan, plan.feed.dung_kg_per_day) * 1000.0
   months_met = tank.months.count(entry => entry.meets_demand())
   var rows: List<List<Text>> = [
-    ["Month", "°C", "State", "Gas/month", "Gas/day", "Demand/day", "Met"],
+    ["Month", "°C", "State", "Gas/month", "Gas/day", "Demand/day", "Met", "Sours above"],
   ]
   for entry in tank.months { rows.push(month_row(plan, tank.tank_m3, entry)) }
 
-  "{tank.tank_m3} m³ holds its slurry for {days_held.to_fixed(1)} days, and meets demand in {months_met} of 12 months.\n"
-    + unicode.format_table(rows, [:left, :right, :left, :right, :right, :right])
+  "{tank.tank_m3} m³ holds its slurry for {days_held.to_fixed(1)} days, "
+    + "and meets demand in {months_met} of 12 months.\n"
+    + unicode.format_table(rows, [:left, :right, :left, :right, :right, :right, :left, :right])
 }
 
 fn month_names(months: [Month]) -> Text { months.map(month => month.title).join(", ") }
 
+// Names the month in which the tank can take the least dung.
+fn overfeeding_warning(plan: Plan, tank_m3: F64) -> Text {
+  var limits = List<(Month, F64)>()
+  for month in Month.all {
+    limit = find_feed_limit(plan, tank_m3, plan.temperature(month))
+    feed = limit.kg_per_day() else return "Its feed limit in {month.title} is unsolved.\n"
+    limits.push((month, feed))
+  }
+
+  (month, feed) = limits.min_by(((_, limit)) => limit) else panic("a year has months")
+  "More than {feed_text(feed)} kg of dung a day would stop it in {month.title}. "
+    + "The plan feeds it {plan.feed.dung_kg_per_day} kg.\n"
+}
+
 fn recommendation(plan: Plan, tank_m3: F64) -> Text {
   var text =
     "Recommended: {tank_m3} m³, the smallest listed size that meets demand in every month.\n"
+  text.add(overfeeding_warning(plan, tank_m3))
   fragile = Month.all.filter(month => is_fragile(plan, conditions_in(plan, tank_m3, month)))
   if not fragile.is_empty() { text.add("It is fragile in {month_names(fragile)}.\n") }
   text
