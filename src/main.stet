@@ -1,4 +1,4 @@
-// digester PLAN
+// digester [--solutions] PLAN
 //
 // Reads an adviser's plan, and prints each tank's year and the smallest adequate size.
 import cli
@@ -13,6 +13,7 @@ import ./sizing { recommend }
 // Exits with 0 if a tank is recommended, 1 if none is adequate, and 2 if the plan can't be used.
 data Options {
   plan: cli.FileOrDash,  // a JSON file like examples/village.json, or - for standard input
+  solutions: Bool,       // also list every steady solution, stable or not
 }
 
 Options is cli.Cli { plan as "PLAN" }
@@ -33,7 +34,8 @@ fn main() -> u8 {
   }
 
   recommended_m3 = recommend(plan)
-  io.with_stdout(print => print(write_report(plan, recommended_m3))) catch e {
+  report = write_report(plan, recommended_m3, shows_solutions: options.solutions)
+  io.with_stdout(print => print(report)) catch e {
     return io.report(3, "digester: the output is incomplete: {e}")
   }
 

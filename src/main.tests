@@ -19,6 +19,23 @@ test "the example's whole report, from a file or from standard input" with scena
   })
 }
 
+test "--solutions lists an unstable solution's gas, and still doesn't count it" with scenarios {
+  january = """
+    Month      Undigested  Acid formers   Acids  Methane formers  Gas/day  Stability
+    January        10.591         1.961   0.970            1.100     3.66  stable
+    January        10.591         1.961   8.248            0.809     2.69  unstable
+    January        10.591         1.961  28.468            0.000     0.00  stable
+    January        40.000         0.000   0.970            0.041     0.14  unstable
+    January        40.000         0.000   2.000            0.000     0.00  unstable
+    February
+    """
+  with_tool(() => {
+    report = run_command("--solutions -", input: with_sizes("[10]")).stdout
+    expect report.contains(january)
+    expect report.contains("January    20.0  working      113.4     3.66        3.19  yes")
+  })
+}
+
 test "the exit code is 1 if no tank is adequate" with scenarios {
   with_tool(() => {
     ran = run_command("-", input: with_sizes("[6, 2]"))

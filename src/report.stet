@@ -1,6 +1,6 @@
 // The report that the adviser reads: a table for each tank, and then the recommendation.
 import unicode
-import ./digester { slurry_litres_per_day }
+import ./digester { find_solutions, slurry_litres_per_day }
 import ./feed_limit { FeedLimit, find_feed_limit }
 import ./outcome { is_fragile }
 import ./plan { Month, Plan }
@@ -59,6 +59,29 @@ fn tank_section(plan: Plan, tank: TankYear) -> Text {
     + unicode.format_table(rows, [:left, :right, :left, :right, :right, :right, :left, :right])
 }
 
+// Every steady solution behind a tank's labels, including those that don't count.
+fn solutions_table(plan: Plan, tank_m3: F64) -> Text {
+  var rows: List<List<Text>> = [
+    ["Month", "Undigested", "Acid formers", "Acids", "Methane formers", "Gas/day", "Stability"],
+  ]
+  for month in Month.all {
+    for solution in find_solutions(plan, conditions_in(plan, tank_m3, month)) {
+      rows.push([
+        month.title,
+        solution.acid_formers.food.to_fixed(3),
+        solution.acid_formers.cells.to_fixed(3),
+        solution.methane_formers.food.to_fixed(3),
+        solution.methane_formers.cells.to_fixed(3),
+        solution.methane_m3_per_day.to_fixed(2),
+        solution.stability.name,
+      ])
+    }
+  }
+
+  "The steady solutions for {tank_m3} m³, with concentrations in grams of COD per litre:\n"
+    + unicode.format_table(rows, [:left, :right, :right, :right, :right, :right])
+}
+
 fn month_names(months: [Month]) -> Text { months.map(month => month.title).join(", ") }
 
 // Names the month in which the tank can take the least dung.
@@ -91,9 +114,14 @@ fn refusal(largest: TankYear) -> Text {
     + "The largest, {largest.tank_m3} m³, doesn't in {months}.\n"
 }
 
-pub fn write_report(plan: Plan, recommended_m3: F64?) -> Text {
+pub fn write_report(plan: Plan, recommended_m3: F64?, shows_solutions: Bool = false) -> Text {
   tanks = distinct_sizes(plan).map(size => assess_tank(plan, size))
-  var sections = tanks.map(tank => tank_section(plan, tank))
+  var sections = List<Text>()
+  for tank in tanks {
+    sections.push(tank_section(plan, tank))
+    if shows_solutions { sections.push(solutions_table(plan, tank.tank_m3)) }
+  }
+
   sections.push("{legend}\n")
   sections.push(
     if recommended_m3 is some(size) {
