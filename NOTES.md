@@ -11,6 +11,8 @@
 - **What if a month has two stable solutions, one working and one sour?** It is labeled working and
   its gas counts, since the spec only rules out unstable solutions. The report calls it fragile.
   Should a fragile month bar a tank from being recommended?
+- **Does one month affect the next?** No: each is solved as its own steady state. So a month after a
+  sour one may be labeled working, though a real tank would need reseeding first.
 - **Is the smallest adequate size one of the adviser's sizes?** It is taken to be. Sizes between
   them aren't tried.
 
@@ -21,3 +23,18 @@
 4. The recommended tank is the smallest adequate one, and if any is adequate, one is recommended.
 5. The tank works just below the feed rate that is said to sour it, and is sour just above it.
 6. No month is promised more methane than its dung holds.
+
+## Other rules
+- A month meets demand only if it's working, even if its water is already hot enough. Gas that
+  exactly equals demand meets it, and the comparison is made before rounding for print.
+- Gas isn't stored from one month to the next. February has 28 days.
+- A kilogram of dung takes up a litre, and a tank's size is the volume of its slurry.
+- Heating takes 4.186 kJ a litre for each degree, and methane gives 35.8 MJ a cubic metre.
+- Temperature changes growth alone, and not decay or the other constants.
+- Temperatures are from 0 to 100 °C. Other figures have no upper limit, apart from shares.
+- A tank is sour whenever acid formers live without methane formers, even if heat or too little acid
+  is what killed those. It is working if methane formers live on the dung's own acids alone.
+- A tank within about a billionth of a tipping point is unsolved.
+- The souring feed keeps the plan's dilution, and is rounded down to 0.1 kg. It's the feed at which
+  a working tank fails. A tank that's already sour may need much less before it recovers.
+- Tanks are reported from smallest to largest, and a repeated size is reported once.
