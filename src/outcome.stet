@@ -63,6 +63,13 @@ pub fn find_outcome(plan: Plan, conditions: Conditions) -> Outcome {
     or (result is :working(solution) and is_stable(plan, conditions, solution))
   claim if result is :working(solution) { is_stable(plan, conditions, solution) }
 
+  // Nor is a tank written off while a solution with methane formers might be stable.
+  claim if result is :sour | :washed_out {
+    every solution in find_solutions(plan, conditions) {
+      if solution.methane_formers.is_alive() { solution.stability == :unstable }
+    }
+  }
+
   classify(find_solutions(plan, conditions))
 }
 

@@ -63,6 +63,9 @@ fn assess_month(plan: Plan, tank_m3: F64, month: Month) -> TankMonth {
 pub fn assess_tank(plan: Plan, tank_m3: F64) -> TankYear {
   claim identical(result.tank_m3, tank_m3)
   claim result.is_adequate() == heats_water_all_year(plan, tank_m3)
+  claim every entry in result.months {
+    identical(entry.outcome, find_outcome(plan, conditions_in(plan, tank_m3, entry.month)))
+  }
 
   var months = List<TankMonth>()
   for month in Month.all { months.push(assess_month(plan, tank_m3, month)) }
