@@ -72,16 +72,35 @@ table joint_stability(first: Stability, second: Stability) -> Stability {
   _         | _         => :undecided
 }
 
+// Both stages are in balance, and would recover from a small disturbance. This is the model's own
+// rule, and doesn't use the program's stability test.
 pub spec fn is_stable(plan: Plan, conditions: Conditions, solution: Solution) -> Bool {
-  acid_stage(plan, conditions).stability(solution.acid_formers) == :stable
-    and methane_stage(plan, conditions, solution.acid_formers).stability(solution.methane_formers)
-      == :stable
+  first = acid_stage(plan, conditions)
+  second = methane_stage(plan, conditions, solution.acid_formers)
+  first.is_steady(solution.acid_formers)
+    and first.recovers(solution.acid_formers)
+    and second.is_steady(solution.methane_formers)
+    and second.recovers(solution.methane_formers)
+}
+
+// Both stages are in balance, and neither is at a tipping point.
+pub spec fn is_clear_cut(plan: Plan, conditions: Conditions, solution: Solution) -> Bool {
+  first = acid_stage(plan, conditions)
+  second = methane_stage(plan, conditions, solution.acid_formers)
+  first.is_steady(solution.acid_formers)
+    and first.is_clear_cut(solution.acid_formers)
+    and second.is_steady(solution.methane_formers)
+    and second.is_clear_cut(solution.methane_formers)
 }
 
 // Returns every steady solution, stable or not. There are at most six.
 pub fn find_solutions(plan: Plan, conditions: Conditions) -> List<Solution> {
   claim every solution in result {
-    if solution.stability == :stable { is_stable(plan, conditions, solution) }
+    match solution.stability {
+      :stable => is_stable(plan, conditions, solution)
+      :unstable => not is_stable(plan, conditions, solution)
+      :undecided => not is_clear_cut(plan, conditions, solution)
+    }
   }
 
   var solutions = List<Solution>()

@@ -5,6 +5,9 @@
 //   d cells / dt = (growth(food) - flush_rate - decay) * cells
 //
 // Rates are per day, and concentrations are in grams of chemical oxygen demand (COD) per litre.
+import ./plan { CellYield, NonNegative, Positive }
+
+part proofs/stage
 
 // Relative differences below this are put down to rounding.
 const tolerance = 1e-9
@@ -13,10 +16,10 @@ pub data Stage {
   flush_rate: F64,
   supply: F64,  // The food in what flows in.
   max_growth: F64,
-  half_saturation: F64,
-  inhibition: F64?,  // Haldane's constant, if too much of the food slows growth.
-  decay: F64,
-  cell_yield: F64,
+  half_saturation: Positive,
+  inhibition: Positive?,  // Haldane's constant, if too much of the food slows growth.
+  decay: NonNegative,
+  cell_yield: CellYield,
 }
 
 pub data State { food: F64, cells: F64 }
@@ -74,6 +77,10 @@ pub fn Stage.product(self, state: State) -> F64 { (@supply - state.food) * (1.0 
 
 // Puts a state back into the two balances. This is false if the arithmetic has overflowed.
 pub fn Stage.is_balanced(self, state: State) -> Bool {
+  claim result == @is_steady(state)
+
+  if not (@flush_rate > 0.0 and state.food >= 0.0 and state.cells >= 0.0) { return false }
+
   growth = @growth(state.food)
   eaten = growth / @flush_rate * state.cells / @cell_yield
   food_error = (@supply - state.food - eaten).abs()
@@ -88,12 +95,71 @@ fn Stage.growth_slope(self, food: F64) -> F64 {
   @max_growth * ((@half_saturation - inhibited) / divisor) / divisor
 }
 
+// The spec functions below say what stability means in the model itself. They call none of the
+// solver's code, and don't take its tolerance, so that a slip there can't change them too.
+spec fn Stage.crowding(self, food: F64) -> F64 {
+  if @inhibition is some(inhibition) { food * (food / inhibition) } else { 0.0 }
+}
+
+spec fn Stage.model_growth(self, food: F64) -> F64 {
+  @max_growth * (food / (@half_saturation + food + @crowding(food)))
+}
+
+// Slurry flows, nothing is negative, and both balances hold to a billionth.
+pub spec fn Stage.is_steady(self, state: State) -> Bool {
+  growth = @model_growth(state.food)
+  eaten = growth / @flush_rate * state.cells / @cell_yield
+  @flush_rate > 0.0
+    and @supply.is_finite()
+    and state.food >= 0.0
+    and state.cells >= 0.0
+    and (@supply - state.food - eaten).abs() <= 1e-9 * @supply
+    and (state.cells == 0.0 or (growth / (@flush_rate + @decay) - 1.0).abs() <= 1e-9)
+}
+
+// The textbook rule for a stirred tank, which needs no Jacobian. A population recovers from a
+// disturbance if more food would speed its growth, which is so while food² is below the product of
+// the two constants. An empty tank stays empty if a few microbes would be lost faster than they
+// grew.
+pub spec fn Stage.recovers(self, state: State) -> Bool {
+  if state.cells > 0.0 {
+    @crowding(state.food) < @half_saturation
+  } else {
+    @model_growth(state.food) < @flush_rate + @decay
+  }
+}
+
+spec fn Stage.model_slope(self, food: F64) -> F64 {
+  divisor = @half_saturation + food + @crowding(food)
+  @max_growth * ((@half_saturation - @crowding(food)) / divisor) / divisor
+}
+
+// Far enough from zero that rounding can't change its sign, and too small to overflow.
+spec fn has_clear_sign(share: F64) -> Bool { 1e-8 <= share.abs() <= 1e50 }
+
+// The state isn't at a tipping point: the rates that decide its fate are clearly not zero, as
+// shares of the rate at which cells are lost.
+pub spec fn Stage.is_clear_cut(self, state: State) -> Bool {
+  loss = @flush_rate + @decay
+  slope = @model_slope(state.food) / loss
+  if state.cells > 0.0 {
+    has_clear_sign(slope * state.cells / @cell_yield)
+  } else {
+    slope.is_finite()
+      and has_clear_sign(@flush_rate / loss)
+      and has_clear_sign(@model_growth(state.food) / loss - 1.0)
+  }
+}
+
 // A state is undecided if it's too close to a tipping point to call, or isn't balanced.
 pub type Stability = stable | unstable | undecided
 
 // Says whether a small disturbance dies away, by the eigenvalues of the balances' Jacobian.
 pub fn Stage.stability(self, state: State) -> Stability {
-  claim if result != :undecided { @is_balanced(state) }
+  claim if result != :undecided { @is_steady(state) }
+  claim if result == :stable { @recovers(state) }
+  claim if result == :unstable { not @recovers(state) }
+  claim if @is_steady(state) and @is_clear_cut(state) { result != :undecided }
 
   if not @is_balanced(state) { return :undecided }
 
@@ -103,6 +169,36 @@ pub fn Stage.stability(self, state: State) -> Stability {
   food_on_food = -@flush_rate / @loss_rate() - response
   cells_on_cells = growth - 1.0
   coupling = growth * response
+
+  prove @loss_rate() > 0.0
+  prove not (-@flush_rate / @loss_rate() > 0.0)
+  prove @loss_rate() >= @flush_rate
+  prove if state.is_alive() { @loss_rate().is_finite() }
+  prove if @loss_rate().is_finite() { -1.0 <= -@flush_rate / @loss_rate() <= 0.0 }
+  prove if has_clear_sign(@flush_rate / @loss_rate()) {
+    -1.0 <= -@flush_rate / @loss_rate() <= -1e-8
+  }
+
+  prove identical(@model_slope(state.food), @growth_slope(state.food))
+  prove identical(@model_growth(state.food), @growth(state.food))
+  proof share_of(@growth(state.food), @loss_rate())
+  proof response_sign(@growth_slope(state.food), @loss_rate(), state.cells, @cell_yield)
+  proof {
+    if state.is_alive() {
+      slope_sign(self, state.food)
+      living_verdict(growth, response, -@flush_rate / @loss_rate())
+    } else {
+      empty_verdict(growth, response, -@flush_rate / @loss_rate())
+    }
+
+    if @is_clear_cut(state) {
+      if state.is_alive() {
+        living_is_decided(growth, response, -@flush_rate / @loss_rate())
+      } else {
+        empty_is_decided(growth, response, -@flush_rate / @loss_rate())
+      }
+    }
+  }
 
   if are_eigenvalues_below(-tolerance, food_on_food, cells_on_cells, coupling) == true {
     :stable

@@ -52,6 +52,12 @@ test "the balance check rejects states that aren't steady" {
   expect not monod.is_balanced(State { food: each(F64.nan(), F64.infinity()), cells: 0.0 })
 }
 
+test "a state that solves the equations with negative cells isn't balanced" {
+  starved = Stage { ..monod, supply: 1.0 }
+  expect not starved.is_balanced(State { food: 2.0, cells: -0.125 })
+  expect starved.stability(State { food: 2.0, cells: -0.125 }) == :undecided
+}
+
 type Level = Int where 1 <= it <= 100
 
 data Sample { flush: Level, supply: Level, growth: Level, half: Level, inhibition: Level? }
