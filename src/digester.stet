@@ -103,6 +103,15 @@ pub fn find_solutions(plan: Plan, conditions: Conditions) -> List<Solution> {
     }
   }
 
+  // Each steady state of the first stage is paired with each one of the second.
+  claim every acid in acid_stage(plan, conditions).steady_states() {
+    every methane in methane_stage(plan, conditions, acid).steady_states() {
+      any solution in result {
+        identical(solution.acid_formers, acid) and identical(solution.methane_formers, methane)
+      }
+    }
+  }
+
   var solutions = List<Solution>()
   first = acid_stage(plan, conditions)
   litres_per_day = slurry_litres_per_day(plan, conditions.dung_kg_per_day)

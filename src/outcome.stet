@@ -1,5 +1,5 @@
 // Chooses a month's label from its steady solutions.
-import ./digester { Conditions, Solution, find_solutions, is_stable }
+import ./digester { Conditions, Solution, find_solutions, is_clear_cut, is_stable }
 import ./plan { Plan }
 
 pub type Outcome =
@@ -19,6 +19,12 @@ pub fn Outcome.label(self) -> Str {
 
 // The gas that counts toward demand.
 pub fn Outcome.methane_m3_per_day(self) -> F64 {
+  claim if self is :working(solution) {
+    identical(result, solution.methane_m3_per_day)
+  } else {
+    result == 0.0
+  }
+
   if self is :working(solution) { solution.methane_m3_per_day } else { 0.0 }
 }
 
@@ -53,11 +59,42 @@ fn classify(solutions: [Solution]) -> Outcome {
 
   if is_in_doubt { return :unsolved }
 
-  settled = solutions.first_where(solution => solution.stability == :stable) else return :unsolved
-  if settled.acid_formers.is_alive() { :sour } else { :washed_out }
+  settled = solutions.filter(solution => solution.stability == :stable)
+  if settled.is_empty() { return :unsolved }
+  if settled.any(solution => solution.acid_formers.is_alive()) { :sour } else { :washed_out }
+}
+
+spec fn has_acid_formers(solution: Solution) -> Bool { solution.acid_formers.cells > 0.0 }
+spec fn has_methane_formers(solution: Solution) -> Bool { solution.methane_formers.cells > 0.0 }
+
+// What each label says about the tank's steady solutions.
+pub spec fn is_right_label(plan: Plan, conditions: Conditions, outcome: Outcome) -> Bool {
+  found = find_solutions(plan, conditions)
+  match outcome {
+    :working(chosen) => is_stable(plan, conditions, chosen)
+      and has_methane_formers(chosen)
+      and any solution in found { identical(solution, chosen) }
+    :sour => (any solution in found {
+      is_stable(plan, conditions, solution) and has_acid_formers(solution)
+    })
+      and every solution in found {
+        if is_stable(plan, conditions, solution) { not has_methane_formers(solution) }
+      }
+    :washed_out => (any solution in found { is_stable(plan, conditions, solution) })
+      and every solution in found {
+        if is_stable(plan, conditions, solution) {
+          not has_acid_formers(solution) and not has_methane_formers(solution)
+        }
+      }
+    :unsolved => (any solution in found {
+      not is_clear_cut(plan, conditions, solution) or not solution.methane_m3_per_day.is_finite()
+    }) or every solution in found { not is_stable(plan, conditions, solution) }
+  }
 }
 
 pub fn find_outcome(plan: Plan, conditions: Conditions) -> Outcome {
+  claim is_right_label(plan, conditions, result)
+
   // Gas from an unstable solution never counts.
   claim result.methane_m3_per_day() == 0.0
     or (result is :working(solution) and is_stable(plan, conditions, solution))
@@ -70,12 +107,36 @@ pub fn find_outcome(plan: Plan, conditions: Conditions) -> Outcome {
     }
   }
 
+  // A clearly stable solution that makes gas is always used, whatever is in doubt about the others.
+  claim every solution in find_solutions(plan, conditions) {
+    if is_stable(plan, conditions, solution)
+        and is_clear_cut(plan, conditions, solution)
+        and has_methane_formers(solution)
+        and solution.methane_m3_per_day.is_finite() {
+      result is :working(_)
+    }
+  }
+
   classify(find_solutions(plan, conditions))
 }
 
 // A tank that works is fragile if it could also stay without methane formers. Then a shock, or a
 // start with too few of them, can leave it sour at the very same feed.
 pub fn is_fragile(plan: Plan, conditions: Conditions) -> Bool {
+  claim if result { find_outcome(plan, conditions) is :working(_) }
+  claim every solution in find_solutions(plan, conditions) {
+    if find_outcome(plan, conditions) is :working(_) and not has_methane_formers(solution) {
+      if is_stable(plan, conditions, solution) { result }
+    }
+  }
+
+  claim if result {
+    any solution in find_solutions(plan, conditions) {
+      not has_methane_formers(solution)
+        and (is_stable(plan, conditions, solution) or not is_clear_cut(plan, conditions, solution))
+    }
+  }
+
   solutions = find_solutions(plan, conditions)
   classify(solutions) is :working(_) and solutions.any(solution => {
     not solution.methane_formers.is_alive() and solution.stability != :unstable

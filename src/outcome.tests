@@ -63,6 +63,13 @@ test "an unstable solution is passed over, however much gas it makes" {
   expect classify([]) == :unsolved
 }
 
+test "the label doesn't depend on the order of the solutions" {
+  [sour, ..] = find_solutions(village(), fed_200_kg(6.0, 20.0)) else panic("it's sour")
+  [empty, ..] = find_solutions(village(), fed_200_kg(2.0, 20.0)) else panic("it's washed out")
+  expect classify([empty]) == :washed_out
+  expect classify([sour, empty]) == :sour and classify([empty, sour]) == :sour
+}
+
 test "an ordinary tank has a stable solution, or is at a tipping point" (variation: Variation) {
   plan = variation.plan()
   conditions = Conditions {
