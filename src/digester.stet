@@ -1,7 +1,9 @@
 // The two stages together. Acid formers turn dung into acids, and methane formers turn those into
 // methane. Whatever COD a population eats and doesn't keep as cells, it passes on.
-import ./plan { Celsius, Microbes, Plan }
+import ./plan { Celsius, Feed, Microbes, Plan }
 import ./stage { Stability, Stage, State }
+
+part proofs/digester
 
 // At 0 °C and one atmosphere.
 const methane_litres_per_g = 0.35
@@ -93,6 +95,28 @@ pub spec fn is_clear_cut(plan: Plan, conditions: Conditions, solution: Solution)
     and second.is_clear_cut(solution.methane_formers)
 }
 
+// The methane that a day's slurry would give if all of its COD became gas.
+pub spec fn methane_in_slurry(feed: Feed, dung_kg_per_day: F64) -> F64 {
+  litres = 1.0 + feed.water_litres_per_kg
+  dung_kg_per_day * litres * (feed.acids_g_per_kg / litres + feed.degradable_g_per_kg / litres)
+    * 0.35 / 1000.0
+}
+
+// Water adds no methane, so that's just what the dung holds, apart from rounding.
+pub proof fn slurry_holds_what_dung_does(feed: Feed, dung_kg_per_day: F64) {
+  require 0.0 <= dung_kg_per_day <= 1e15, feed.water_litres_per_kg <= 1e15
+  require feed.acids_g_per_kg <= 1e15, feed.degradable_g_per_kg <= 1e15
+
+  claim methane_in_slurry(feed, dung_kg_per_day)
+    <= dung_kg_per_day * (feed.acids_g_per_kg + feed.degradable_g_per_kg) * 0.00035 * 1.000000000001
+      + 1e-12
+}
+
+// The solution makes no more methane than was fed in.
+pub spec fn is_within_feed(plan: Plan, conditions: Conditions, solution: Solution) -> Bool {
+  0.0 <= solution.methane_m3_per_day <= methane_in_slurry(plan.feed, conditions.dung_kg_per_day)
+}
+
 // Returns every steady solution, stable or not. There are at most six.
 pub fn find_solutions(plan: Plan, conditions: Conditions) -> List<Solution> {
   claim every solution in result {
@@ -112,12 +136,21 @@ pub fn find_solutions(plan: Plan, conditions: Conditions) -> List<Solution> {
     }
   }
 
+  claim every solution in result {
+    if solution.stability == :stable
+        and conditions.dung_kg_per_day >= 0.0
+        and solution.methane_m3_per_day.is_finite() {
+      is_within_feed(plan, conditions, solution)
+    }
+  }
+
   var solutions = List<Solution>()
   first = acid_stage(plan, conditions)
   litres_per_day = slurry_litres_per_day(plan, conditions.dung_kg_per_day)
   for acid_formers in first.steady_states() {
     second = methane_stage(plan, conditions, acid_formers)
     for methane_formers in second.steady_states() {
+      proof cod_is_never_gained(plan, conditions, acid_formers, methane_formers)
       solutions.push(Solution {
         acid_formers,
         methane_formers,

@@ -67,3 +67,16 @@ test "no solution makes more methane than the dung holds" (variation: Variation)
     expect (solution.methane_m3_per_day > 0.0) == solution.methane_formers.is_alive()
   }
 }
+
+test "perfect microbes get all the methane that the dung holds, and no more" {
+  perfect = Microbes { ..village().acid_formers, half_saturation_g_per_l: 1e-15, cell_yield: 1e-20 }
+
+  var plan = Plan { ..village(), acid_formers: perfect, methane_formers: perfect }
+  plan.feed.water_litres_per_kg = each(0.0, 0.1, 2.0, 6.0)
+  solutions =
+    find_solutions(plan, Conditions { tank_m3: 50.0, dung_kg_per_day: 200.0, temperature_c: 35.0 })
+
+  // 200 kg hold 16.8 kg of COD.
+  expect solutions[0].stability == :stable
+  expect solutions[0].methane_m3_per_day.is_near(16.8 * 0.35, 1e-12)
+}

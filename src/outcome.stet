@@ -1,5 +1,5 @@
 // Chooses a month's label from its steady solutions.
-import ./digester { Conditions, Solution, find_solutions, is_clear_cut, is_stable }
+import ./digester { Conditions, Solution, find_solutions, is_clear_cut, is_stable, is_within_feed }
 import ./plan { Plan }
 
 pub type Outcome =
@@ -100,7 +100,12 @@ pub fn find_outcome(plan: Plan, conditions: Conditions) -> Outcome {
     or (result is :working(solution) and is_stable(plan, conditions, solution))
   claim if result is :working(solution) { is_stable(plan, conditions, solution) }
 
-  // Nor is a tank written off while a solution with methane formers might be stable.
+  // Nor does more gas than was fed in.
+  claim if result is :working(solution) and conditions.dung_kg_per_day >= 0.0 {
+    is_within_feed(plan, conditions, solution)
+  }
+
+  // A tank is never written off while a solution with methane formers might be stable.
   claim if result is :sour | :washed_out {
     every solution in find_solutions(plan, conditions) {
       if solution.methane_formers.is_alive() { solution.stability == :unstable }

@@ -1,5 +1,5 @@
 // Takes each tank through the year, and picks the smallest that always heats the wash water.
-import ./digester { Conditions, is_stable }
+import ./digester { Conditions, is_stable, methane_in_slurry }
 import ./outcome { Outcome, find_outcome }
 import ./plan { Month, Plan }
 
@@ -65,6 +65,12 @@ pub fn assess_tank(plan: Plan, tank_m3: F64) -> TankYear {
   claim result.is_adequate() == heats_water_all_year(plan, tank_m3)
   claim every entry in result.months {
     identical(entry.outcome, find_outcome(plan, conditions_in(plan, tank_m3, entry.month)))
+  }
+
+  // No month is promised more methane than its dung holds.
+  claim every entry in result.months {
+    gas = entry.outcome.methane_m3_per_day()
+    gas == 0.0 or 0.0 < gas <= methane_in_slurry(plan.feed, plan.feed.dung_kg_per_day)
   }
 
   var months = List<TankMonth>()

@@ -62,6 +62,9 @@ pub fn Stage.supports_life(self) -> Bool { @break_even_levels().any(food => food
 
 // Returns every steady state: the living ones, largest population first, and then the empty tank.
 pub fn Stage.steady_states(self) -> List<State> {
+  claim result.last() is some(empty) and identical(empty.food, @supply) and empty.cells == 0.0
+  claim every state in result { not (state.food > @supply) }
+
   var states = List<State>()
   for food in @break_even_levels() {
     if food >= @supply { continue }
@@ -73,7 +76,17 @@ pub fn Stage.steady_states(self) -> List<State> {
 }
 
 // What the microbes make from a litre of feed: the food that they eat, less what becomes cells.
-pub fn Stage.product(self, state: State) -> F64 { (@supply - state.food) * (1.0 - @cell_yield) }
+pub fn Stage.product(self, state: State) -> F64 {
+  // They can't make more than they're fed.
+  claim if 0.0 <= state.food <= @supply and @supply.is_finite() { 0.0 <= result <= @supply }
+
+  prove 0.0 <= 1.0 - @cell_yield <= 1.0
+  prove if 0.0 <= state.food <= @supply and @supply.is_finite() {
+    0.0 <= @supply - state.food <= @supply
+  }
+
+  (@supply - state.food) * (1.0 - @cell_yield)
+}
 
 // Puts a state back into the two balances. This is false if the arithmetic has overflowed.
 pub fn Stage.is_balanced(self, state: State) -> Bool {
