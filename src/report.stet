@@ -2,9 +2,9 @@
 import unicode
 import ./digester { find_solutions, slurry_litres_per_day }
 import ./feed_limit { FeedLimit, find_feed_limit }
-import ./outcome { is_fragile }
+import ./outcome { Outcome, find_outcome, is_fragile }
 import ./plan { Month, Plan }
-import ./sizing { TankMonth, TankYear, assess_tank, conditions_in }
+import ./sizing { TankMonth, TankYear, assess_tank, conditions_in, demand_m3_per_day, heats_water }
 
 const legend = """
   Gas is methane, in m³ at 0 °C and one atmosphere. Only a stable solution's gas is counted.
@@ -30,7 +30,35 @@ fn limit_text(limit: FeedLimit) -> Text {
   }
 }
 
+spec fn names_outcome(word: Str, outcome: Outcome) -> Bool {
+  match outcome {
+    :working(_) => word == "working"
+    :sour => word == "sour"
+    :washed_out => word == "washed out"
+    :unsolved => word == "unsolved"
+  }
+}
+
+// The row's cells say what was proved of this tank in this month.
+spec fn is_row_for(row: [Text], plan: Plan, tank_m3: F64, month: Month) -> Bool {
+  conditions = conditions_in(plan, tank_m3, month)
+  outcome = find_outcome(plan, conditions)
+  gas = if outcome is :working(solution) { solution.methane_m3_per_day } else { 0.0 }
+  row.size == 9
+    and row[0] == month.title
+    and row[1] == plan.temperatures_c[Int(month)].to_fixed(1)
+    and names_outcome(row[2], outcome)
+    and row[3] == (gas * F64(month.days)).to_fixed(1)
+    and row[4] == gas.to_fixed(2)
+    and row[5] == demand_m3_per_day(plan, month).to_fixed(2)
+    and row[6] == (if heats_water(plan, tank_m3, month) { "yes" } else { "NO" })
+    and row[7] == limit_text(find_feed_limit(plan, tank_m3, conditions.temperature_c))
+    and row[8] == (if is_fragile(plan, conditions) { "fragile" } else { "" })
+}
+
 fn month_row(plan: Plan, tank_m3: F64, entry: TankMonth) -> List<Text> {
+  claim if entry.is_assessed(plan, tank_m3) { is_row_for(result, plan, tank_m3, entry.month) }
+
   conditions = conditions_in(plan, tank_m3, entry.month)
   gas = entry.outcome.methane_m3_per_day()
   [
@@ -46,17 +74,52 @@ fn month_row(plan: Plan, tank_m3: F64, entry: TankMonth) -> List<Text> {
   ]
 }
 
-fn tank_section(plan: Plan, tank: TankYear) -> Text {
-  days_held = tank.tank_m3 / slurry_litres_per_day(plan, plan.feed.dung_kg_per_day) * 1000.0
-  months_met = tank.months.count(entry => entry.meets_demand())
+fn year_rows(plan: Plan, tank: TankYear) -> List<List<Text>> {
+  // Below the titles, each month has exactly one row, in the calendar's order.
+  claim result.size == 13
+  claim result[0]
+    == ["Month", "°C", "State", "Gas/month", "Gas/day", "Demand/day", "Met", "Sours above"]
+  claim if tank.is_assessed(plan) {
+    every month: Month {
+      is_row_for(result[1 + Int(month)], plan, tank.tank_m3, month)
+    }
+  }
+
   var rows: List<List<Text>> = [
     ["Month", "°C", "State", "Gas/month", "Gas/day", "Demand/day", "Met", "Sours above"],
   ]
   for entry in tank.months { rows.push(month_row(plan, tank.tank_m3, entry)) }
+  rows
+}
 
+fn year_heading(plan: Plan, tank: TankYear) -> Text {
+  claim result.starts_with("{tank.tank_m3} m³ holds")
+  claim result.ends_with(
+    "meets demand in {tank.months.count(entry => entry.meets_demand())} of 12 months.\n"
+  )
+
+  days_held = tank.tank_m3 / slurry_litres_per_day(plan, plan.feed.dung_kg_per_day) * 1000.0
+  months_met = tank.months.count(entry => entry.meets_demand())
   "{tank.tank_m3} m³ holds its slurry for {days_held.to_fixed(1)} days, "
     + "and meets demand in {months_met} of 12 months.\n"
-    + unicode.format_table(rows, [:left, :right, :left, :right, :right, :right, :left, :right])
+}
+
+const year_columns: List<unicode.Align> = [
+  :left,
+  :right,
+  :left,
+  :right,
+  :right,
+  :right,
+  :left,
+  :right,
+]
+
+fn tank_section(plan: Plan, tank: TankYear) -> Text {
+  claim result
+    == year_heading(plan, tank) + unicode.format_table(year_rows(plan, tank), year_columns)
+
+  year_heading(plan, tank) + unicode.format_table(year_rows(plan, tank), year_columns)
 }
 
 // Every steady solution behind a tank's labels, including those that don't count.

@@ -52,19 +52,30 @@ pub type TankYear { pub readonly tank_m3: F64, pub readonly months: List<TankMon
 pub fn TankYear.is_adequate(self) -> Bool { @months.all(month => month.meets_demand()) }
 
 // The tank has a stable solution in this month, whose gas covers the month's demand.
-spec fn heats_water(plan: Plan, tank_m3: F64, month: Month) -> Bool {
+pub spec fn heats_water(plan: Plan, tank_m3: F64, month: Month) -> Bool {
   conditions = conditions_in(plan, tank_m3, month)
   find_outcome(plan, conditions) is :working(solution)
     and is_stable(plan, conditions, solution)
     and solution.methane_m3_per_day >= demand_m3_per_day(plan, month)
 }
 
-spec fn heats_water_all_year(plan: Plan, tank_m3: F64) -> Bool {
+pub spec fn heats_water_all_year(plan: Plan, tank_m3: F64) -> Bool {
   every month: Month { heats_water(plan, tank_m3, month) }
+}
+
+// The entry holds the solver's outcome and the demand for its own month.
+pub spec fn TankMonth.is_assessed(self, plan: Plan, tank_m3: F64) -> Bool {
+  identical(@outcome, find_outcome(plan, conditions_in(plan, tank_m3, @month)))
+    and identical(@demand_m3_per_day, demand_m3_per_day(plan, @month))
+}
+
+pub spec fn TankYear.is_assessed(self, plan: Plan) -> Bool {
+  every entry in @months { entry.is_assessed(plan, @tank_m3) }
 }
 
 fn assess_month(plan: Plan, tank_m3: F64, month: Month) -> TankMonth {
   claim result.month == month
+  claim result.is_assessed(plan, tank_m3)
   claim result.meets_demand() == heats_water(plan, tank_m3, month)
 
   TankMonth {
@@ -77,9 +88,7 @@ fn assess_month(plan: Plan, tank_m3: F64, month: Month) -> TankMonth {
 pub fn assess_tank(plan: Plan, tank_m3: F64) -> TankYear {
   claim identical(result.tank_m3, tank_m3)
   claim result.is_adequate() == heats_water_all_year(plan, tank_m3)
-  claim every entry in result.months {
-    identical(entry.outcome, find_outcome(plan, conditions_in(plan, tank_m3, entry.month)))
-  }
+  claim result.is_assessed(plan)
 
   // No month is promised more methane than its dung holds.
   claim every entry in result.months {
