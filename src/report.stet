@@ -13,10 +13,16 @@ const legend = """
   """
 
 fn distinct_sizes(plan: Plan) -> List<F64> {
+  claim every i in 1..result.size { result[i - 1] < result[i] }
+  claim every size in plan.tank_sizes_m3 { result.has(size) }
+  claim every size in result { plan.tank_sizes_m3.has(size) }
+
   var sizes = plan.tank_sizes_m3.sorted()
   sizes.dedup()
   sizes
 }
+
+fn size_text(tank_m3: F64) -> Text { "{tank_m3} m³" }
 
 // This rounds down, so that the printed feed isn't one that sours the tank.
 fn feed_text(kg_per_day: F64) -> Text { (kg_per_day - kg_per_day % 0.1).to_fixed(1) }
@@ -93,14 +99,14 @@ fn year_rows(plan: Plan, tank: TankYear) -> List<List<Text>> {
 }
 
 fn year_heading(plan: Plan, tank: TankYear) -> Text {
-  claim result.starts_with("{tank.tank_m3} m³ holds")
+  claim result.starts_with("{size_text(tank.tank_m3)} holds")
   claim result.ends_with(
     "meets demand in {tank.months.count(entry => entry.meets_demand())} of 12 months.\n"
   )
 
   days_held = tank.tank_m3 / slurry_litres_per_day(plan, plan.feed.dung_kg_per_day) * 1000.0
   months_met = tank.months.count(entry => entry.meets_demand())
-  "{tank.tank_m3} m³ holds its slurry for {days_held.to_fixed(1)} days, "
+  "{size_text(tank.tank_m3)} holds its slurry for {days_held.to_fixed(1)} days, "
     + "and meets demand in {months_met} of 12 months.\n"
 }
 
@@ -141,7 +147,7 @@ fn solutions_table(plan: Plan, tank_m3: F64) -> Text {
     }
   }
 
-  "The steady solutions for {tank_m3} m³, with concentrations in grams of COD per litre:\n"
+  "The steady solutions for {size_text(tank_m3)}, with concentrations in grams of COD per litre:\n"
     + unicode.format_table(rows, [:left, :right, :right, :right, :right, :right])
 }
 
@@ -161,37 +167,66 @@ fn overfeeding_warning(plan: Plan, tank_m3: F64) -> Text {
     + "The plan feeds it {plan.feed.dung_kg_per_day} kg.\n"
 }
 
-fn recommendation(plan: Plan, tank_m3: F64) -> Text {
-  var text =
-    "Recommended: {tank_m3} m³, the smallest listed size that meets demand in every month.\n"
-  text.add(overfeeding_warning(plan, tank_m3))
+fn fragility_warning(plan: Plan, tank_m3: F64) -> Text {
   fragile = Month.all.filter(month => is_fragile(plan, conditions_in(plan, tank_m3, month)))
-  if not fragile.is_empty() { text.add("It is fragile in {month_names(fragile)}.\n") }
-  text
+  if fragile.is_empty() { "" } else { "It is fragile in {month_names(fragile)}.\n" }
+}
+
+// The text begins by recommending this size, or by saying that none is recommended.
+spec fn states_choice(text: [u8], recommended_m3: F64?) -> Bool {
+  if recommended_m3 is some(size) {
+    text.starts_with("Recommended: {size_text(size)},")
+  } else {
+    text.starts_with("No tank is recommended,")
+  }
+}
+
+fn recommendation(plan: Plan, tank_m3: F64) -> Text {
+  claim states_choice(result, tank_m3)
+
+  "Recommended: {size_text(tank_m3)}, the smallest listed size that meets demand in every month.\n"
+    + overfeeding_warning(plan, tank_m3)
+    + fragility_warning(plan, tank_m3)
 }
 
 fn refusal(largest: TankYear) -> Text {
+  claim states_choice(result, none)
+
   short = largest.months.filter(entry => not entry.meets_demand()).map(entry => entry.month)
   months = if short.size == 12 { "any month" } else { month_names(short) }
   "No tank is recommended, since none of the listed sizes meets demand in every month.\n"
-    + "The largest, {largest.tank_m3} m³, doesn't in {months}.\n"
+    + "The largest, {size_text(largest.tank_m3)}, doesn't in {months}.\n"
+}
+
+// All that the report says of one tank, with a blank line after each table.
+fn tank_text(plan: Plan, tank_m3: F64, shows_solutions: Bool) -> Text {
+  claim result.starts_with(tank_section(plan, assess_tank(plan, tank_m3)))
+  claim if not shows_solutions {
+    result == tank_section(plan, assess_tank(plan, tank_m3)) + "\n"
+  }
+
+  var text = tank_section(plan, assess_tank(plan, tank_m3)) + "\n"
+  if shows_solutions { text.add(solutions_table(plan, tank_m3) + "\n") }
+  text
+}
+
+fn conclusion(plan: Plan, recommended_m3: F64?) -> Text {
+  claim states_choice(result, recommended_m3)
+
+  if recommended_m3 is some(size) { return recommendation(plan, size) }
+  refusal(assess_tank(plan, plan.tank_sizes_m3.max() else panic("a plan has a tank")))
 }
 
 pub fn write_report(plan: Plan, recommended_m3: F64?, shows_solutions: Bool = false) -> Text {
-  tanks = distinct_sizes(plan).map(size => assess_tank(plan, size))
-  var sections = List<Text>()
-  for tank in tanks {
-    sections.push(tank_section(plan, tank))
-    if shows_solutions { sections.push(solutions_table(plan, tank.tank_m3)) }
-  }
+  // Each listed size is there once, from the smallest up, and then come the legend and conclusion.
+  claim result.bytes
+    == distinct_sizes(plan).flat_map(size => tank_text(plan, size, shows_solutions).bytes)
+      + "{legend}\n\n".bytes
+      + conclusion(plan, recommended_m3).bytes
 
-  sections.push("{legend}\n")
-  sections.push(
-    if recommended_m3 is some(size) {
-      recommendation(plan, size)
-    } else {
-      refusal(tanks[tanks.size - 1])
-    }
-  )
-  sections.join("\n")
+  var report = ""
+  for size in distinct_sizes(plan) { report.add(tank_text(plan, size, shows_solutions)) }
+  report.add("{legend}\n\n")
+  report.add(conclusion(plan, recommended_m3))
+  report
 }
