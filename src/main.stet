@@ -7,7 +7,7 @@ import json
 import system
 import ./plan { Plan, parse_plan }
 import ./report { write_report }
-import ./sizing { recommend }
+import ./sizing { heats_water_all_year, recommend }
 
 // Sizes a dung digester that can heat a milk collection point's wash water all year.
 // Exits with 0 if a tank is recommended, 1 if none is adequate, and 2 if the plan can't be used.
@@ -24,6 +24,27 @@ fn read_plan(file: cli.FileOrDash) -> Plan {
 }
 
 fn main() -> u8 {
+  // Unless output is lost, it prints just the report for the plan that it read, with the size that
+  // `recommend` chose.
+  claim every cli.read<Options>(_, _, _, _, _) returned options {
+    every read_plan(_) returned plan {
+      result == 3 or io.printed() == write_report(plan, recommend(plan), options.solutions).bytes
+    }
+  }
+
+  // The exit code says whether any listed size heats the water all year.
+  claim every read_plan(_) returned plan {
+    is_adequate = any size in plan.tank_sizes_m3 { heats_water_all_year(plan, size) }
+    result == 3 or result == if is_adequate { 0 } else { 1 }
+  }
+
+  claim (result == 3) == (io.with_stdout failed _)
+  claim if read_plan failed _ { result == 2 and io.with_stdout never called }
+
+  // A usable command line always has its plan read, and nothing else can print.
+  claim cli.read failed _ or (cli.read returned _ and read_plan.calls.size == 1)
+  claim never uses programs
+
   options = cli.read<Options>("digester") catch e { return cli.report(e) }
   plan = read_plan(options.plan) catch e {
     return match e {

@@ -17,3 +17,15 @@ code=0
 "$PROGRAM" missing 2> err || code=$?
 test "$code" = 2
 grep -q 'no such file or folder' err
+
+# No tank is adequate.
+code=0
+sed 's/\[2, 6, 8, 10, 14\]/[2, 6, 8]/' "$project/examples/village.json" | "$PROGRAM" - > out || code=$?
+test "$code" = 1
+grep -q '^No tank is recommended' out
+
+# A report that can't be written mustn't pass for a recommendation.
+code=0
+"$PROGRAM" "$project/examples/village.json" > /dev/full 2> err || code=$?
+test "$code" = 3
+grep -q '^digester: the output is incomplete' err
