@@ -1,4 +1,6 @@
-import ./samples { village }
+import ./model { model_demand, model_month }
+import ./samples { random_plan, village }
+import ./sizing { recommend }
 
 test "a feed limit is rounded down" {
   expect limit_text(:sours_above(256.99)) == "256.9"
@@ -15,4 +17,141 @@ test "the warning names the month with the lowest limit, which may be a hot one"
 
 test "the warning gives no figure if a month's limit is unknown" {
   expect overfeeding_warning(village(), 1e308) == "Its feed limit in January is unsolved.\n"
+}
+
+const calendar = [
+  ("January", 31.0),
+  ("February", 28.0),
+  ("March", 31.0),
+  ("April", 30.0),
+  ("May", 31.0),
+  ("June", 30.0),
+  ("July", 31.0),
+  ("August", 31.0),
+  ("September", 30.0),
+  ("October", 31.0),
+  ("November", 30.0),
+  ("December", 31.0),
+]
+
+// Two or more spaces separate a table's columns.
+fn cells(line: Str) -> List<Text> {
+  line.split_text("  ").filter(cell => not cell.is_empty()).map(cell => "{cell.trim()}")
+}
+
+// The printed limit is rounded down, so the true one is less than 0.1 kg above it.
+fn check_limit(plan: Plan, tank_m3: F64, celsius: F64, printed: Str) {
+  can_work = model_month(plan, tank_m3, celsius, 1e-12).label == "working"
+  expect (printed == "never works") == not can_work
+  if not can_work { return }
+
+  feed = printed.trim_suffix(" (washes out)").to_float() else panic("{printed} isn't a feed")
+  var works = max(feed, 1e-12), fails_at = feed + 0.1
+  expect model_month(plan, tank_m3, celsius, works).label == "working"
+  expect model_month(plan, tank_m3, celsius, fails_at).label != "working"
+  for _ in 0..30 {
+    middle = (works + fails_at) / 2.0
+    if model_month(plan, tank_m3, celsius, middle).label == "working" {
+      works = middle
+    } else {
+      fails_at = middle
+    }
+  }
+
+  beyond = if printed.ends_with("(washes out)") { "washed out" } else { "sour" }
+  expect model_month(plan, tank_m3, celsius, works * 1.001).label == beyond
+}
+
+data PrintedYear {
+  short: List<Text> = [],
+  fragile: List<Text> = [],
+  limits: List<(Text, F64)> = [],
+}
+
+// Checks every cell of a tank's table, and returns what the conclusion should draw from it.
+fn check_table(plan: Plan, tank_m3: F64, section: Str) -> PrintedYear {
+  lines = section.lines()
+  expect lines.size == 14
+  var year = PrintedYear {}
+  for i, (name, days) in calendar {
+    celsius = plan.temperatures_c[i]
+    month = model_month(plan, tank_m3, celsius, plan.feed.dung_kg_per_day)
+    demand = model_demand(plan.wash_water, celsius)
+    is_met = month.label == "working" and month.gas_m3_per_day >= demand
+    row = cells(lines[2 + i])
+    expect row[..7].join("|")
+      == [
+        name,
+        celsius.to_fixed(1),
+        month.label,
+        (month.gas_m3_per_day * days).to_fixed(1),
+        month.gas_m3_per_day.to_fixed(2),
+        demand.to_fixed(2),
+        if is_met { "yes" } else { "NO" },
+      ].join("|")
+    check_limit(plan, tank_m3, celsius, row[7])
+    expect row[8..].join("|") == if month.is_fragile { "fragile" } else { "" }
+
+    if not is_met { year.short.push(name) }
+    if month.is_fragile { year.fragile.push(name) }
+    if row[7].cut(' ').0.to_float() is some(feed) { year.limits.push((name, feed)) }
+  }
+
+  days_held = 1000.0 * tank_m3 / plan.feed.dung_kg_per_day / (1.0 + plan.feed.water_litres_per_kg)
+  expect lines[0]
+    == "{tank_m3} m³ holds its slurry for {days_held.to_fixed(1)} days, and meets demand in {12 - year.short.size} of 12 months."
+  year
+}
+
+fn check_recommendation(plan: Plan, tank_m3: F64, year: PrintedYear, lines: [Str]) {
+  expect lines[0].starts_with("Recommended: {tank_m3} m³,")
+
+  // Several months' limits may round to the lowest.
+  lowest = year.limits.map(((_, feed)) => feed).min() else panic("an adequate tank has limits")
+  expect year.limits.any(((name, feed)) => {
+    feed == lowest
+      and lines[1]
+        == "More than {feed.to_fixed(1)} kg of dung a day would stop it in {name}. The plan feeds it {plan.feed.dung_kg_per_day} kg."
+  })
+
+  expect lines[2..].join("\n")
+    == if year.fragile.is_empty() { "" } else { "It is fragile in {year.fragile.join(", ")}." }
+}
+
+fn check_against_model(plan: Plan) {
+  sizes = plan.tank_sizes_m3.sorted()
+  sections = write_report(plan, recommend(plan)).split_text("\n\n").map(section => "{section}")
+  expect sections.size == sizes.size + 2
+  var years = List<PrintedYear>()
+  for i, size in sizes { years.push(check_table(plan, size, sections[i])) }
+
+  ending = sections[sections.size - 1].lines()
+  if years.find_where(year => year.short.is_empty()) is some(i) {
+    check_recommendation(plan, sizes[i], years[i], ending)
+  } else {
+    short = years[years.size - 1].short
+    months = if short.size == 12 { "any month" } else { short.join(", ") }
+    expect ending[0].starts_with("No tank is recommended,")
+    expect ending[1..] == ["The largest, {sizes[sizes.size - 1]} m³, doesn't in {months}."]
+  }
+}
+
+test "every figure in the report agrees with a slow model" (seed: Int) {
+  check_against_model(random_plan(seed))
+}
+
+test "it agrees on plans that reach every kind of row and conclusion" {
+  var reports = ""
+  for seed in 0..40 {
+    plan = random_plan(seed)
+    check_against_model(plan)
+    reports.add(write_report(plan, recommend(plan)))
+  }
+
+  for words in [
+    " working ", " sour ", " washed out ", "never works", "(washes out)", "Recommended",
+    "It is fragile", "in any month", "doesn't in J",
+  ] {
+    expect reports.contains(words)
+  }
 }

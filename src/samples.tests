@@ -1,5 +1,6 @@
 // Plans that the tests of several modules share.
-import ./plan { Feed, Microbes, Plan, parse_plan }
+import random
+import ./plan { Celsius, Feed, Microbes, Plan, Positive, WashWater, parse_plan }
 
 const village_bytes: [u8] = embed "../examples/village.json"
 
@@ -48,4 +49,50 @@ pub fn Variation.plan(self) -> Plan {
     @temperatures.map(degrees => F64(if @is_mild { 25 + degrees / 4 } else { degrees }))
   plan.tank_sizes_m3 = [F64(@tank)] + @other_tanks.map(size => F64(size))
   plan
+}
+
+fn between(edit rng: random.Rng, low: F64, high: F64) -> F64 { low * (high / low).pow(rng.float()) }
+
+fn zero_or_between(edit rng: random.Rng, low: F64, high: F64) -> F64 {
+  if rng.below(6) == 0 { 0.0 } else { between(edit rng, low, high) }
+}
+
+fn random_microbes(edit rng: random.Rng) -> Microbes {
+  best_c = between(edit rng, 25.0, 40.0)
+  Microbes {
+    max_growth_per_day: between(edit rng, 0.1, 5.0),
+    half_saturation_g_per_l: between(edit rng, 0.02, 30.0),
+    decay_per_day: zero_or_between(edit rng, 0.002, 0.1),
+    cell_yield: between(edit rng, 0.01, 0.6),
+    best_c,
+    theta: 1.0 + zero_or_between(edit rng, 0.02, 0.15),
+    lethal_c: best_c + between(edit rng, 4.0, 25.0),
+  }
+}
+
+// A plan in which every figure varies. None but 0 is round, so its tanks aren't at tipping points.
+pub fn random_plan(seed: Int) -> Plan {
+  var rng = random.new(seed), temperatures_c = List<Celsius>(), tank_sizes_m3 = List<Positive>()
+  coldest = between(edit rng, 5.0, 30.0)
+  hottest = between(edit rng, 30.0, 50.0)
+  for _ in 0..12 { temperatures_c.push(between(edit rng, coldest, hottest)) }
+  for _ in 0..=rng.below(4) { tank_sizes_m3.push(between(edit rng, 1.0, 200.0)) }
+  Plan {
+    feed: Feed {
+      dung_kg_per_day: between(edit rng, 30.0, 1500.0),
+      water_litres_per_kg: zero_or_between(edit rng, 0.2, 5.0),
+      degradable_g_per_kg: zero_or_between(edit rng, 10.0, 300.0),
+      acids_g_per_kg: zero_or_between(edit rng, 0.5, 40.0),
+    },
+    temperatures_c,
+    tank_sizes_m3,
+    wash_water: WashWater {
+      litres_per_day: between(edit rng, 10.0, 1000.0),
+      hot_c: between(edit rng, 30.0, 95.0),
+      burner_efficiency: between(edit rng, 0.2, 1.0),
+    },
+    acid_formers: random_microbes(edit rng),
+    methane_formers: random_microbes(edit rng),
+    acid_inhibition_g_per_l: between(edit rng, 0.3, 100.0),
+  }
 }

@@ -1,0 +1,58 @@
+// A slow version of the chemistry, written from README.md. It shares no code with the solver, and
+// finds where growth meets the losses by halving, where the solver uses the quadratic formula.
+import ./plan { Microbes, Plan, WashWater }
+
+pub data ModelMonth { label: Text, gas_m3_per_day: F64 = 0.0, is_fragile: Bool = false }
+
+data Population { fastest: F64, half: F64, inhibition: F64, loss: F64 }
+
+fn population(microbes: Microbes, inhibition: F64, celsius: F64, flush: F64) -> Population {
+  cold = microbes.theta.pow(max(microbes.best_c - celsius, 0.0))
+  heat = max(celsius - microbes.best_c, 0.0) / (microbes.lethal_c - microbes.best_c)
+  Population {
+    fastest: microbes.max_growth_per_day / cold * max(1.0 - heat, 0.0),
+    half: microbes.half_saturation_g_per_l,
+    inhibition,
+    loss: flush + microbes.decay_per_day,
+  }
+}
+
+fn Population.gains_on(self, food: F64) -> Bool {
+  @fastest * food > @loss * (@half + food + food * food / @inhibition)
+}
+
+// Returns how much of the supply a well seeded population eats, or none if it dies out.
+fn Population.eats(self, supply: F64) -> F64? {
+  var too_little = 0.0, enough = min(supply, (@half * @inhibition).sqrt())
+  if not @gains_on(enough) { return none }
+  for _ in 0..70 {
+    middle = (too_little + enough) / 2.0
+    if @gains_on(middle) { enough = middle } else { too_little = middle }
+  }
+
+  supply - enough
+}
+
+pub fn model_month(plan: Plan, tank_m3: F64, celsius: F64, dung_kg_per_day: F64) -> ModelMonth {
+  litres = dung_kg_per_day + dung_kg_per_day * plan.feed.water_litres_per_kg
+  flush = litres / (1000.0 * tank_m3)
+  acid_formers = population(plan.acid_formers, F64.infinity(), celsius, flush)
+  methane_formers = population(plan.methane_formers, plan.acid_inhibition_g_per_l, celsius, flush)
+
+  digested = acid_formers.eats(dung_kg_per_day * plan.feed.degradable_g_per_kg / litres)
+  acids = dung_kg_per_day * plan.feed.acids_g_per_kg / litres
+    + (digested else 0.0) * (1.0 - plan.acid_formers.cell_yield)
+  eaten = methane_formers.eats(acids)
+    else return ModelMonth { label: if digested is none { "washed out" } else { "sour" } }
+
+  ModelMonth {
+    label: "working",
+    gas_m3_per_day: 0.00035 * litres * eaten * (1.0 - plan.methane_formers.cell_yield),
+    is_fragile: not methane_formers.gains_on(acids),
+  }
+}
+
+pub fn model_demand(water: WashWater, celsius: F64) -> F64 {
+  megajoules = 0.004186 * water.litres_per_day * max(water.hot_c - celsius, 0.0)
+  megajoules / (35.8 * water.burner_efficiency)
+}
