@@ -2,6 +2,7 @@
 import ./digester { Conditions, acid_stage, methane_stage }
 import ./outcome { Outcome, find_outcome }
 import ./plan { Celsius, Plan }
+import ./stage { Stage }
 
 // Feed rates are in kilograms of dung a day.
 pub type FeedLimit =
@@ -17,21 +18,26 @@ pub fn FeedLimit.kg_per_day(self) -> F64? {
   }
 }
 
-// More feed flushes the tank faster, so methane formers need more acid, and acid formers make less
-// of it. So this is true up to one feed rate, and false beyond it.
-fn supports_methane_formers(plan: Plan, conditions: Conditions) -> Bool {
-  acid_stage(plan, conditions).steady_states().any(acid_formers => {
-    methane_stage(plan, conditions, acid_formers).supports_life()
-  })
+// Says whether any steady state of the acid formers leaves a second stage that passes the test.
+fn any_methane_stage(plan: Plan, conditions: Conditions, passes: fn(Stage) -> Bool) -> Bool {
+  acid_stage(plan, conditions)
+    .steady_states()
+    .any(acid_formers => { passes(methane_stage(plan, conditions, acid_formers)) })
 }
 
+// More feed flushes the tank faster, so methane formers need more acid, and acid formers make less
+// of it. So they're supported up to one feed rate, and not beyond it.
 // Positive floats are in the same order as their bits, so 63 halvings search them all.
 fn highest_supported_feed(plan: Plan, tank_m3: F64, temperature_c: Celsius) -> F64 {
   var low = (0.0).bits(), high = F64.infinity().bits()
   while high - low > 1 {
     middle = low + (high - low) / 2
     conditions = Conditions { tank_m3, dung_kg_per_day: F64.from_bits(middle), temperature_c }
-    if supports_methane_formers(plan, conditions) { low = middle } else { high = middle }
+    if any_methane_stage(plan, conditions, stage => stage.supports_life()) {
+      low = middle
+    } else {
+      high = middle
+    }
   }
 
   F64.from_bits(low)
@@ -52,7 +58,7 @@ pub fn find_feed_limit(plan: Plan, tank_m3: F64, temperature_c: Celsius) -> Feed
   }
 
   unfed = Conditions { tank_m3, dung_kg_per_day: 0.0, temperature_c }
-  if not supports_methane_formers(plan, unfed) { return :never_works }
+  if not any_methane_stage(plan, unfed, stage => stage.may_support_life()) { return :never_works }
 
   // The search ignores stability, so its answer is checked by solving on both sides of it.
   feed = highest_supported_feed(plan, tank_m3, temperature_c)

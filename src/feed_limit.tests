@@ -11,6 +11,26 @@ test "a tank sours when it's flushed faster than methane formers can grow at the
   expect cold_feed.is_near(5000.0 * (0.223544 / 20.41397 - 0.01), 0.01)
 }
 
+// Methane formers grow by at most 0.04 a day at 35 °C. 200 kg flush 10 m³ at just that rate.
+fn slow_village() -> Plan {
+  var plan = village()
+  plan.methane_formers.max_growth_per_day = 0.12
+  plan.methane_formers.half_saturation_g_per_l = 10.0
+  plan.methane_formers.decay_per_day = 0.0
+  plan
+}
+
+test "a limit at the peak of growth errs on the side that works" {
+  :sours_above(feed) = find_feed_limit(slow_village(), 10.0, 35.0) else panic("the tank can sour")
+  expect 199.999999 < feed < 200.0
+}
+
+test "microbes whose best growth just matches their decay are unsolved, and not written off" {
+  var plan = slow_village()
+  plan.methane_formers.decay_per_day = 0.04
+  expect find_feed_limit(plan, 10.0, 35.0) == :unsolved
+}
+
 test "slow acid formers are flushed out along with the methane formers" {
   var plan = village()
   plan.feed.acids_g_per_kg = 0.0

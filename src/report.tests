@@ -39,14 +39,17 @@ fn cells(line: Str) -> List<Text> {
   line.split_text("  ").filter(cell => not cell.is_empty()).map(cell => "{cell.trim()}")
 }
 
-// The printed limit is rounded down, so the true one is less than 0.1 kg above it.
+// The printed limit is rounded down to 0.1 kg, from where the tank stops being known to work.
+// That's up to a billionth of the methane formers' loss rate short of the tipping point.
 fn check_limit(plan: Plan, tank_m3: F64, celsius: F64, printed: Str) {
   can_work = model_month(plan, tank_m3, celsius, 1e-12).label == "working"
   expect (printed == "never works") == not can_work
   if not can_work { return }
 
   feed = printed.trim_suffix(" (washes out)").to_float() else panic("{printed} isn't a feed")
-  var works = max(feed, 1e-12), fails_at = feed + 0.1
+  kg_per_tankful = 1000.0 * tank_m3 / (1.0 + plan.feed.water_litres_per_kg)
+  unsolved_kg = 1e-9 * (feed + 0.1 + plan.methane_formers.decay_per_day * kg_per_tankful)
+  var works = max(feed, 1e-12), fails_at = feed + 0.1 + unsolved_kg
   expect model_month(plan, tank_m3, celsius, works).label == "working"
   expect model_month(plan, tank_m3, celsius, fails_at).label != "working"
   for _ in 0..30 {
@@ -155,3 +158,5 @@ test "it agrees on plans that reach every kind of row and conclusion" {
     expect reports.contains(words)
   }
 }
+
+test "a limit just below 924.6 kg isn't printed as that" { check_against_model(random_plan(90)) }

@@ -58,7 +58,14 @@ fn Stage.break_even_levels(self) -> List<F64> {
   [@half_saturation / half_sum, inhibition * half_sum]
 }
 
-pub fn Stage.supports_life(self) -> Bool { @break_even_levels().any(food => food < @supply) }
+pub fn Stage.may_support_life(self) -> Bool { @break_even_levels().any(food => food < @supply) }
+
+// This leaves out a double root, which may be a near miss.
+pub fn Stage.supports_life(self) -> Bool {
+  levels = @break_even_levels()
+  is_double_root = @inhibition is not none and levels.size == 1
+  not is_double_root and levels.any(food => food < @supply)
+}
 
 // Returns every steady state: the living ones, largest population first, and then the empty tank.
 pub fn Stage.steady_states(self) -> List<State> {
