@@ -74,9 +74,11 @@ test "a reader that goes away ends the tool with 141" with scenarios {
 const month_names =
   "January February March April May June July August September October November December"
 
-// Reads a report as the adviser would, and checks the spec's three rules against what it prints.
+// Reads a report as the adviser would, and checks the rules in NOTES.md against what it prints.
 fn check_printed_rules(plan: Plan) {
   report = write_report(plan, recommend(plan))
+  dung = plan.feed.dung_kg_per_day
+  most_gas = dung * (plan.feed.degradable_g_per_kg + plan.feed.acids_g_per_kg) * 0.00035
   var adequate_sizes = List<Text>(), tank_count = 0
   for section in report.split_text("\n\n") {
     (size, some(_)) = section.cut_text(" m³ holds") else continue
@@ -88,10 +90,18 @@ fn check_printed_rules(plan: Plan) {
     for row in rows {
       expect row[2] is "working" | "sour" | "washed_out" | "unsolved"
       expect row[2] == "working" or (row[3] == "0.0" and row[4] == "0.00" and row[6] == "NO")
-      expect row[4] != "inf" and not row.has("NaN")
-      if row[6] == "yes" {
-        expect (row[4].to_float() else panic("gas")) >= (row[5].to_float() else panic("demand"))
+      expect not row.has("NaN") and row[3] != "Infinity" and row[4] != "Infinity"
+      gas = row[4].to_float() else panic("gas")
+      expect 0.0 <= gas <= most_gas * 1.000000000001 + 0.005
+      if row[6] == "yes" { expect gas >= (row[5].to_float() else panic("demand")) }
+
+      // The label and the feed limit come from different searches, and mustn't disagree.
+      if row[7].to_float() is some(limit) {
+        if row[2] == "working" { expect dung <= (limit + 0.1) * 1.001 }
+        if row[2] is "sour" | "washed_out" { expect dung >= limit * 0.999 }
       }
+
+      expect row[2] != "working" or row[7] != "never"
     }
 
     if rows.all(row => row[6] == "yes") { adequate_sizes.push(size) }
@@ -122,6 +132,7 @@ test "it keeps them when one figure is absurdly large or small" {
     ("max_growth_per_day", "0.35"),
     ("half_saturation_g_per_l", "15"),
     ("half_saturation_g_per_l", "0.8"),
+    ("decay_per_day", "0.02"),
     ("decay_per_day", "0.01"),
     ("acid_inhibition_g_per_l", "10"),
   )
@@ -129,4 +140,36 @@ test "it keeps them when one figure is absurdly large or small" {
   source = with_sizes("[5e-324, 10, 1.7e308]")
     .replace(`"` + name + `": ` + usual, `"` + name + `": ` + figure)
   check_printed_rules(parse_plan(source))
+}
+
+test "it keeps them when a share or a temperature law is at the end of its range" {
+  (usual, extreme) = each(
+    (`"cell_yield": 0.1`, `"cell_yield": 5e-324`),
+    (`"cell_yield": 0.1`, `"cell_yield": 0.9999999999999999`),
+    (`"cell_yield": 0.05`, `"cell_yield": 5e-324`),
+    (`"cell_yield": 0.05`, `"cell_yield": 0.9999999999999999`),
+    (`"burner_efficiency": 0.55`, `"burner_efficiency": 5e-324`),
+    (`"theta": 1.07`, `"theta": 1.7e308`),
+    (`"theta": 1.09`, `"theta": 1.7e308`),
+    (`"lethal_c": 45`, `"lethal_c": 35.00000000000001`),
+    ("[20, 23, 27", "[0, 100, 35"),
+  )
+  expect village_json().contains(usual)
+  check_printed_rules(parse_plan(with_sizes("[5e-324, 10, 1.7e308]").replace(usual, extreme)))
+}
+
+test "a tank at its tipping point is printed as unsolved, and isn't recommended" with scenarios {
+  // At 35 °C methane formers grow by at most 0.04 a day, which is just the rate that flushes 10 m³.
+  source = with_sizes("[10]")
+    .replace("[20, 23, 27, 31, 34, 33, 30, 29, 29, 28, 25, 21]", "[35{", 35".repeat(11)}]")
+    .replace(`"max_growth_per_day": 0.35`, `"max_growth_per_day": 0.12`)
+    .replace(`"half_saturation_g_per_l": 0.8`, `"half_saturation_g_per_l": 10`)
+    .replace(`"decay_per_day": 0.01`, `"decay_per_day": 0`)
+    .replace(`"hot_c": 70`, `"hot_c": 35`)
+  with_tool(() => {
+    ran = run_command("-", input: source)
+    expect ran.exit_code == 1
+    expect ran.stdout.count("35.0  unsolved        0.0     0.00        0.00  NO") == 12
+    expect run_command("-", input: source.replace("[10]", "[10.01]")).exit_code == 0
+  })
 }
