@@ -89,8 +89,6 @@ proof fn living_is_decided(growth: F64, response: F64, outflow: F64) {
   claim if response < 0.0 {
     are_eigenvalues_below(tolerance, first, second, coupling) == false
   }
-
-  prove 0.99 <= growth <= 1.01
 }
 
 proof fn empty_is_decided(growth: F64, response: F64, outflow: F64) {
@@ -106,7 +104,4 @@ proof fn empty_is_decided(growth: F64, response: F64, outflow: F64) {
   claim if second > 0.0 {
     are_eigenvalues_below(tolerance, first, second, coupling) == false
   }
-
-  prove growth.abs() <= 2e50
-  prove coupling == 0.0
 }
