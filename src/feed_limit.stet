@@ -22,7 +22,7 @@ pub fn FeedLimit.kg_per_day(self) -> F64? {
 fn any_methane_stage(plan: Plan, conditions: Conditions, passes: fn(Stage) -> Bool) -> Bool {
   acid_stage(plan, conditions)
     .steady_states()
-    .any(acid_formers => { passes(methane_stage(plan, conditions, acid_formers)) })
+    .any(acid_formers => passes(methane_stage(plan, conditions, acid_formers)))
 }
 
 // More feed flushes the tank faster, so methane formers need more acid, and acid formers make less

@@ -98,6 +98,12 @@ pub fn assess_tank(plan: Plan, tank_m3: F64) -> TankYear {
 
   var months = List<TankMonth>()
   for month in Month.all { months.push(assess_month(plan, tank_m3, month)) }
+
+  // This names each month's entry, which the prover is slow to find by itself.
+  prove every month: Month {
+    months[Int(month)].meets_demand() == heats_water(plan, tank_m3, month)
+  }
+
   TankYear { tank_m3, months }
 }
 

@@ -190,36 +190,7 @@ pub fn Stage.stability(self, state: State) -> Stability {
   cells_on_cells = growth - 1.0
   coupling = growth * response
 
-  prove @loss_rate() > 0.0
-  prove not (-@flush_rate / @loss_rate() > 0.0)
-  prove @loss_rate() >= @flush_rate
-  prove if state.is_alive() { @loss_rate().is_finite() }
-  prove if @loss_rate().is_finite() { -1.0 <= -@flush_rate / @loss_rate() <= 0.0 }
-  prove if has_clear_sign(@flush_rate / @loss_rate()) {
-    -1.0 <= -@flush_rate / @loss_rate() <= -1e-8
-  }
-
-  prove identical(@model_slope(state.food), @growth_slope(state.food))
-  prove identical(@model_growth(state.food), @growth(state.food))
-  proof share_of(@growth(state.food), @loss_rate())
-  proof response_sign(@growth_slope(state.food), @loss_rate(), state.cells, @cell_yield)
-  proof {
-    if state.is_alive() {
-      slope_sign(self, state.food)
-      living_verdict(growth, response, -@flush_rate / @loss_rate())
-    } else {
-      empty_verdict(growth, response, -@flush_rate / @loss_rate())
-    }
-
-    if @is_clear_cut(state) {
-      if state.is_alive() {
-        living_is_decided(growth, response, -@flush_rate / @loss_rate())
-      } else {
-        empty_is_decided(growth, response, -@flush_rate / @loss_rate())
-      }
-    }
-  }
-
+  proof eigenvalues_follow_the_rule(self, state)
   if are_eigenvalues_below(-tolerance, food_on_food, cells_on_cells, coupling) == true {
     :stable
   } else if are_eigenvalues_below(tolerance, food_on_food, cells_on_cells, coupling) == false {

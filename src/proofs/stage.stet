@@ -3,6 +3,47 @@
 // rate that `Stage.stability` works out.
 part of stage
 
+proof fn eigenvalues_follow_the_rule(stage: Stage, state: State) {
+  require stage.is_steady(state)
+
+  spec loss = stage.loss_rate()
+  spec growth = stage.growth(state.food) / loss
+  spec response = stage.growth_slope(state.food) / loss * state.cells / stage.cell_yield
+  spec outflow = -stage.flush_rate / loss
+  spec first = outflow - response
+  spec dies_away = are_eigenvalues_below(-tolerance, first, growth - 1.0, growth * response) == true
+  spec grows = are_eigenvalues_below(tolerance, first, growth - 1.0, growth * response) == false
+  claim if dies_away { stage.recovers(state) }
+  claim if grows { not stage.recovers(state) }
+  claim if stage.is_clear_cut(state) { dies_away or grows }
+
+  prove identical(stage.model_growth(state.food), stage.growth(state.food))
+  prove identical(stage.model_slope(state.food), stage.growth_slope(state.food))
+  outflow_range(stage.flush_rate, stage.decay)
+  share_of(stage.growth(state.food), loss)
+  response_sign(stage.growth_slope(state.food), loss, state.cells, stage.cell_yield)
+  if state.is_alive() {
+    prove loss.is_finite()
+    slope_sign(stage, state.food)
+    living_verdict(growth, response, outflow)
+    if stage.is_clear_cut(state) { living_is_decided(growth, response, outflow) }
+  } else {
+    empty_verdict(growth, response, outflow)
+    if stage.is_clear_cut(state) { empty_is_decided(growth, response, outflow) }
+  }
+}
+
+proof fn outflow_range(flush_rate: F64, decay: F64) {
+  require flush_rate > 0.0, decay >= 0.0
+
+  spec loss = flush_rate + decay
+  claim loss > 0.0 and not (-flush_rate / loss > 0.0)
+  claim if loss.is_finite() { -1.0 <= -flush_rate / loss <= 0.0 }
+  claim if has_clear_sign(flush_rate / loss) { -1.0 <= -flush_rate / loss <= -1e-8 }
+
+  prove loss >= flush_rate
+}
+
 // Growth matches the losses, so the determinant has the sign of the response.
 proof fn living_verdict(growth: F64, response: F64, outflow: F64) {
   require (growth - 1.0).abs() <= tolerance, not (outflow > 0.0)
