@@ -35,6 +35,7 @@
 - A tank is sour whenever acid formers live without methane formers, even if heat or too little acid
   is what killed those. It is working if methane formers live on the dung's own acids alone.
 - A tank within about a billionth of a tipping point is unsolved.
-- The souring feed keeps the plan's dilution, and is rounded down to 0.1 kg. It's the feed at which
-  a working tank fails. A tank that's already sour may need much less before it recovers.
+- The souring feed keeps the plan's dilution, and is rounded down to 0.1 kg, so a tank that tips at
+  exactly 200 kg is given 199.9. It's the feed at which a working tank fails. A tank that's already
+  sour may need much less before it recovers.
 - Tanks are reported from smallest to largest, and a repeated size is reported once.
