@@ -160,3 +160,16 @@ test "it agrees on plans that reach every kind of row and conclusion" {
 }
 
 test "a limit just below 924.6 kg isn't printed as that" { check_against_model(random_plan(90)) }
+
+test "a tank whose methane formers starve at exactly 944 kg is given 943.9" {
+  // On 2 g/L of acids they grow by 0.125 a day, and decay by 0.007. 8,000 kg replace the tank.
+  var plan = village()
+  plan.feed.water_litres_per_kg = 0.0
+  plan.feed.degradable_g_per_kg = 0.0
+  plan.feed.acids_g_per_kg = 2.0
+  plan.methane_formers.max_growth_per_day = 0.2
+  plan.methane_formers.half_saturation_g_per_l = 1.0
+  plan.methane_formers.decay_per_day = 0.007
+  plan.acid_inhibition_g_per_l = 20.0
+  expect limit_text(find_feed_limit(plan, 8.0, 35.0)) == "943.9 (washes out)"
+}
