@@ -1,5 +1,5 @@
 import ./model { model_demand, model_month }
-import ./samples { random_plan, village }
+import ./samples { TippingTank, random_plan, village }
 import ./sizing { recommend }
 
 test "a feed limit is rounded down" {
@@ -172,4 +172,12 @@ test "a tank whose methane formers starve at exactly 944 kg is given 943.9" {
   plan.methane_formers.decay_per_day = 0.007
   plan.acid_inhibition_g_per_l = 20.0
   expect limit_text(find_feed_limit(plan, 8.0, 35.0)) == "943.9 (washes out)"
+}
+
+test "however a tank tips, its limit is printed just below the feed that tips it" (
+  tank: TippingTank,
+) {
+  plan = tank.plan()
+  printed = limit_text(find_feed_limit(plan, 10.0, 35.0))
+  expect printed == "{(plan.feed.dung_kg_per_day - 0.1).to_fixed(1)} (washes out)"
 }

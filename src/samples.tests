@@ -96,3 +96,54 @@ pub fn random_plan(seed: Int) -> Plan {
     acid_inhibition_g_per_l: between(edit rng, 0.3, 100.0),
   }
 }
+
+type Zeros = Int where 0 <= it <= 40
+
+// A 10 m³ tank at 35 °C that is fed just enough to stop it working, on a round number of kilograms.
+// One population's best growth exactly matches its losses there.
+pub data TippingTank {
+  loses_acid_formers: Bool,  // Otherwise it's the methane formers that can't keep up.
+  dung: Level,
+  food: Level,
+  decay: Level?,
+  inhibition: Level,
+  half_saturation: Level,
+  half_saturation_zeros: Zeros,  // Rounding matters more as this constant shrinks.
+}
+
+pub fn TippingTank.plan(self) -> Plan {
+  var plan = Plan { ..village(), temperatures_c: List.filled(12, 35.0), tank_sizes_m3: [10.0] }
+  supply = F64(@food) / 2.0
+  plan.feed = Feed {
+    dung_kg_per_day: F64(@dung * 20),
+    water_litres_per_kg: 0.0,
+    degradable_g_per_kg: if @loses_acid_formers { supply } else { 0.0 },
+    acids_g_per_kg: if @loses_acid_formers { 0.0 } else { supply },
+  }
+
+  half = F64(@half_saturation) / (10.0).powi(@half_saturation_zeros)
+  decay = F64(@decay else 0) / 100.0
+  loss = plan.feed.dung_kg_per_day / 10_000.0 + decay
+  microbes = Microbes {
+    ..plan.methane_formers,
+    half_saturation_g_per_l: half,
+    decay_per_day: decay,
+  }
+
+  if @loses_acid_formers {
+    plan.acid_formers = Microbes { ..microbes, max_growth_per_day: loss * (1.0 + half / supply) }
+
+    // These live on the last trace of acid.
+    plan.methane_formers.half_saturation_g_per_l = 1e-30
+  } else {
+    inhibition = F64(@inhibition)
+    food = min(supply, (half * inhibition).sqrt())
+    plan.acid_inhibition_g_per_l = inhibition
+    plan.methane_formers = Microbes {
+      ..microbes,
+      max_growth_per_day: loss * (1.0 + half / food + food / inhibition),
+    }
+  }
+
+  plan
+}
