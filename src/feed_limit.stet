@@ -18,11 +18,13 @@ pub fn FeedLimit.kg_per_day(self) -> F64? {
   }
 }
 
-// Says whether any steady state of the acid formers leaves a second stage that passes the test.
-fn any_methane_stage(plan: Plan, conditions: Conditions, passes: fn(Stage) -> Bool) -> Bool {
-  acid_stage(plan, conditions)
-    .steady_states()
-    .any(acid_formers => passes(methane_stage(plan, conditions, acid_formers)))
+// Says whether methane formers can live, on the dung's own acids or with acid formers that can too.
+fn can_make_methane(plan: Plan, conditions: Conditions, can_live: fn(Stage) -> Bool) -> Bool {
+  first = acid_stage(plan, conditions)
+  first.steady_states().any(acid_formers => {
+    (not acid_formers.is_alive() or can_live(first))
+      and can_live(methane_stage(plan, conditions, acid_formers))
+  })
 }
 
 // More feed flushes the tank faster, so methane formers need more acid, and acid formers make less
@@ -33,7 +35,7 @@ fn highest_supported_feed(plan: Plan, tank_m3: F64, temperature_c: Celsius) -> F
   while high - low > 1 {
     middle = low + (high - low) / 2
     conditions = Conditions { tank_m3, dung_kg_per_day: F64.from_bits(middle), temperature_c }
-    if any_methane_stage(plan, conditions, stage => stage.supports_life()) {
+    if can_make_methane(plan, conditions, stage => stage.supports_life()) {
       low = middle
     } else {
       high = middle
@@ -58,7 +60,7 @@ pub fn find_feed_limit(plan: Plan, tank_m3: F64, temperature_c: Celsius) -> Feed
   }
 
   unfed = Conditions { tank_m3, dung_kg_per_day: 0.0, temperature_c }
-  if not any_methane_stage(plan, unfed, stage => stage.may_support_life()) { return :never_works }
+  if not can_make_methane(plan, unfed, stage => stage.may_support_life()) { return :never_works }
 
   // The search ignores stability, so its answer is checked by solving on both sides of it.
   feed = highest_supported_feed(plan, tank_m3, temperature_c)

@@ -37,6 +37,12 @@ fn Stage.growth(self, food: F64) -> F64 {
   @max_growth * (food / (@half_saturation + food + @inhibition_term(food)))
 }
 
+// How far growth exceeds the losses, as a share of them.
+fn Stage.spare_growth(self, food: F64) -> F64 { @growth(food) / @loss_rate() - 1.0 }
+
+// The food level at which growth is fastest. Without inhibition, more is always better.
+fn Stage.peak_food(self) -> F64? { @half_saturation.sqrt() * (try @inhibition).sqrt() }
+
 // Returns the food levels at which growth just makes up for losses, lowest first.
 fn Stage.break_even_levels(self) -> List<F64> {
   if @max_growth <= @loss_rate() { return [] }
@@ -60,11 +66,10 @@ fn Stage.break_even_levels(self) -> List<F64> {
 
 pub fn Stage.may_support_life(self) -> Bool { @break_even_levels().any(food => food < @supply) }
 
-// This leaves out a double root, which may be a near miss.
+// On the best food level that the supply allows, growth beats the losses by more than rounding.
 pub fn Stage.supports_life(self) -> Bool {
-  levels = @break_even_levels()
-  is_double_root = @inhibition is not none and levels.size == 1
-  not is_double_root and levels.any(food => food < @supply)
+  best_food = if @peak_food() is some(peak) and peak < @supply { peak } else { @supply }
+  @spare_growth(best_food) > tolerance
 }
 
 // Returns every steady state: the living ones, largest population first, and then the empty tank.
