@@ -173,3 +173,19 @@ test "a tank at its tipping point is printed as unsolved, and isn't recommended"
     expect run_command("-", input: source.replace("[10]", "[10.01]")).exit_code == 0
   })
 }
+
+test "a tipping tank is unsolved even if its microbes need very little acid" with scenarios {
+  // As above, 200 kg is the tipping point.
+  source = with_sizes("[10]")
+    .replace("[20, 23, 27, 31, 34, 33, 30, 29, 29, 28, 25, 21]", "[35{", 35".repeat(11)}]")
+    .replace(`"dung_kg_per_day": 200`, `"dung_kg_per_day": ` + each("200", "200.00000005"))
+    .replace(`"max_growth_per_day": 0.35`, `"max_growth_per_day": 0.12`)
+    .replace(`"half_saturation_g_per_l": 0.8`, `"half_saturation_g_per_l": 6e-7`)
+    .replace(`"acid_inhibition_g_per_l": 10`, `"acid_inhibition_g_per_l": 6e-7`)
+    .replace(`"decay_per_day": 0.01`, `"decay_per_day": 0`)
+  with_tool(() => {
+    ran = run_command("-", input: source)
+    expect ran.exit_code == 1
+    expect ran.stdout.count("35.0  unsolved        0.0     0.00        2.23  NO") == 12
+  })
+}
