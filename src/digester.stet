@@ -85,6 +85,14 @@ pub spec fn is_stable(plan: Plan, conditions: Conditions, solution: Solution) ->
     and second.recovers(solution.methane_formers)
 }
 
+// Each living population can outgrow its losses by more than rounding could account for.
+pub spec fn has_headroom(plan: Plan, conditions: Conditions, solution: Solution) -> Bool {
+  first = acid_stage(plan, conditions)
+  second = methane_stage(plan, conditions, solution.acid_formers)
+  (solution.acid_formers.cells == 0.0 or first.headroom() > 1e-9)
+    and (solution.methane_formers.cells == 0.0 or second.headroom() > 1e-9)
+}
+
 // Both stages are in balance, and neither is at a tipping point.
 pub spec fn is_clear_cut(plan: Plan, conditions: Conditions, solution: Solution) -> Bool {
   first = acid_stage(plan, conditions)
@@ -121,7 +129,7 @@ pub spec fn is_within_feed(plan: Plan, conditions: Conditions, solution: Solutio
 pub fn find_solutions(plan: Plan, conditions: Conditions) -> List<Solution> {
   claim every solution in result {
     match solution.stability {
-      :stable => is_stable(plan, conditions, solution)
+      :stable => is_stable(plan, conditions, solution) and has_headroom(plan, conditions, solution)
       :unstable => not is_stable(plan, conditions, solution)
       :undecided => not is_clear_cut(plan, conditions, solution)
     }

@@ -1,5 +1,7 @@
 // Chooses a month's label from its steady solutions.
-import ./digester { Conditions, Solution, find_solutions, is_clear_cut, is_stable, is_within_feed }
+import ./digester {
+  Conditions, Solution, find_solutions, has_headroom, is_clear_cut, is_stable, is_within_feed,
+}
 import ./plan { Plan }
 
 pub type Outcome =
@@ -99,6 +101,9 @@ pub fn find_outcome(plan: Plan, conditions: Conditions) -> Outcome {
   claim result.methane_m3_per_day() == 0.0
     or (result is :working(solution) and is_stable(plan, conditions, solution))
   claim if result is :working(solution) { is_stable(plan, conditions, solution) }
+
+  // Nor does gas from microbes that only rounding keeps alive.
+  claim if result is :working(solution) { has_headroom(plan, conditions, solution) }
 
   // Nor does more gas than was fed in.
   claim if result is :working(solution) and conditions.dung_kg_per_day >= 0.0 {

@@ -1,6 +1,6 @@
 import ./digester { acid_stage }
 import ./plan { Celsius, Microbes }
-import ./samples { Variation, village }
+import ./samples { TippingTank, Variation, village }
 
 fn fed_200_kg(tank_m3: F64, temperature_c: Celsius) -> Conditions {
   Conditions { tank_m3, dung_kg_per_day: 200.0, temperature_c }
@@ -40,6 +40,16 @@ test "a tank at its tipping point is unsolved, though it has a stable sour solut
   expect outcome == :unsolved and outcome.methane_m3_per_day() == 0.0
   expect find_outcome(plan, fed_200_kg(10.001, 35.0)) is :working(_)
   expect find_outcome(plan, fed_200_kg(9.999, 35.0)) == :sour
+}
+
+test "any tank is unsolved at its tipping point, and solved on both sides" (tank: TippingTank) {
+  plan = tank.plan()
+  labels = [0.9999, 1.0, 1.0001].map(share => {
+    dung_kg_per_day = plan.feed.dung_kg_per_day * share
+    "{find_outcome(plan, Conditions { tank_m3: 10.0, dung_kg_per_day, temperature_c: 35.0 }).label()}"
+  })
+
+  expect labels == ["working", "unsolved", "washed out"]
 }
 
 test "a balance that overflows is unsolved" {

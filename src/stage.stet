@@ -154,6 +154,18 @@ pub spec fn Stage.recovers(self, state: State) -> Bool {
   }
 }
 
+// The most by which growth can exceed the losses on this supply, as a share of them. At a
+// population's tipping point this is zero, and rounding alone decides `recovers`.
+pub spec fn Stage.headroom(self) -> F64 {
+  peak = if @inhibition is some(inhibition) {
+    @half_saturation.sqrt() * inhibition.sqrt()
+  } else {
+    @supply
+  }
+
+  @model_growth(if peak < @supply { peak } else { @supply }) / (@flush_rate + @decay) - 1.0
+}
+
 spec fn Stage.model_slope(self, food: F64) -> F64 {
   divisor = @half_saturation + food + @crowding(food)
   @max_growth * ((@half_saturation - @crowding(food)) / divisor) / divisor
@@ -183,6 +195,7 @@ pub type Stability = stable | unstable | undecided
 pub fn Stage.stability(self, state: State) -> Stability {
   claim if result != :undecided { @is_steady(state) }
   claim if result == :stable { @recovers(state) }
+  claim if result == :stable and state.cells > 0.0 { @headroom() > 1e-9 }
   claim if result == :unstable { not @recovers(state) }
   claim if @is_steady(state) and @is_clear_cut(state) { result != :undecided }
 
