@@ -45,18 +45,14 @@ fn Stage.peak_food(self) -> F64? { @half_saturation.sqrt() * (try @inhibition).s
 
 // Returns the food levels at which growth just makes up for losses, lowest first.
 fn Stage.break_even_levels(self) -> List<F64> {
+  // Rounding mustn't decide whether there are two levels or none, so a near miss counts as one.
+  if @peak_food() is some(peak) and @spare_growth(peak).abs() <= tolerance { return [peak] }
   if @max_growth <= @loss_rate() { return [] }
 
   // The levels are the roots of food² / inhibition - surplus * food + half_saturation.
   surplus = (@max_growth - @loss_rate()) / @loss_rate()
   inhibition = @inhibition else return [@half_saturation / surplus]
   least_surplus = 2.0 * @half_saturation.sqrt() / inhibition.sqrt()
-
-  // Rounding mustn't decide whether there are two roots or none, so a near miss is a double root.
-  if (surplus / least_surplus - 1.0).abs() <= tolerance {
-    return [@half_saturation.sqrt() * inhibition.sqrt()]
-  }
-
   if surplus < least_surplus { return [] }
 
   // This form of the quadratic formula keeps the small root's digits.
@@ -180,7 +176,7 @@ pub spec fn Stage.is_clear_cut(self, state: State) -> Bool {
   loss = @flush_rate + @decay
   slope = @model_slope(state.food) / loss
   if state.cells > 0.0 {
-    has_clear_sign(slope * state.cells / @cell_yield)
+    has_clear_sign(slope * state.cells / @cell_yield) and @headroom() >= 1e-8
   } else {
     slope.is_finite()
       and has_clear_sign(@flush_rate / loss)
@@ -200,6 +196,9 @@ pub fn Stage.stability(self, state: State) -> Stability {
   claim if @is_steady(state) and @is_clear_cut(state) { result != :undecided }
 
   if not @is_balanced(state) { return :undecided }
+
+  // At a tipping point the slope of growth is mere rounding, which a large population magnifies.
+  if state.is_alive() and not @supports_life() { return :undecided }
 
   // Time is measured against the loss rate, so that one tolerance suits every tank.
   growth = @growth(state.food) / @loss_rate()
