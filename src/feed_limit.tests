@@ -75,3 +75,19 @@ test "a tank works on any feed below its limit, and on none above it" (variation
     expect (outcome is :working(_)) == (limit != :never_works and share < 1.0)
   }
 }
+
+// Methane formers can live on the dung's own acids, until 1,000 kg flush 10 m³ at 0.2 a day.
+fn village_whose_acid_formers_leave_at(dung_kg_per_day: F64) -> Plan {
+  var plan = slow_village()
+  plan.feed.acids_g_per_kg = 30.0
+  plan.methane_formers.max_growth_per_day = 0.6
+  plan.acid_formers.half_saturation_g_per_l = 40.0  // This halves their growth.
+  plan.acid_formers.max_growth_per_day = 2.0 * (dung_kg_per_day / 5000.0 + 0.02)
+  plan
+}
+
+test "a limit of 1,000 kg is found when the acid formers leave at 999" {
+  :washes_out_above(feed) = find_feed_limit(village_whose_acid_formers_leave_at(999.0), 10.0, 35.0)
+    else panic("the tank washes out")
+  expect 999.99999 < feed < 1000.0
+}
