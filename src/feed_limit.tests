@@ -91,3 +91,8 @@ test "a limit of 1,000 kg is found when the acid formers leave at 999" {
     else panic("the tank washes out")
   expect 999.99999 < feed < 1000.0
 }
+
+test "a limit is found wherever the acid formers' own tipping point is" {
+  plan = village_whose_acid_formers_leave_at(1000.0 + F64(each(-100..=100)) / 20.0)
+  expect find_feed_limit(plan, 10.0, 35.0).kg_per_day() is some(feed) and 999.99999 < feed < 1000.0
+}
