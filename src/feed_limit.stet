@@ -45,31 +45,42 @@ fn highest_supported_feed(plan: Plan, tank_m3: F64, temperature_c: Celsius) -> F
   F64.from_bits(low)
 }
 
+// The tank works on this share less than the limit, and on this share more it does what the limit
+// says.
+spec fn holds_within(
+  plan: Plan,
+  tank_m3: F64,
+  temperature_c: Celsius,
+  limit: FeedLimit,
+  margin: F64,
+) -> Bool {
+  feed = limit.kg_per_day() else return true
+  beyond = outcome_at(plan, tank_m3, temperature_c, feed * (1.0 + margin))
+  outcome_at(plan, tank_m3, temperature_c, feed * (1.0 - margin)) is :working(_)
+    and if limit is :sours_above(_) { beyond is :sour } else { beyond is :washed_out }
+}
+
 pub fn find_feed_limit(plan: Plan, tank_m3: F64, temperature_c: Celsius) -> FeedLimit {
-  // The tank works on 0.1% less than the limit, and on 0.1% more it does what the limit says.
-  claim if result.kg_per_day() is some(feed) {
-    outcome_at(plan, tank_m3, temperature_c, feed * 0.999) is :working(_)
-  }
-
-  claim if result is :sours_above(feed) {
-    outcome_at(plan, tank_m3, temperature_c, feed * 1.001) is :sour
-  }
-
-  claim if result is :washes_out_above(feed) {
-    outcome_at(plan, tank_m3, temperature_c, feed * 1.001) is :washed_out
-  }
+  claim holds_within(plan, tank_m3, temperature_c, result, 0.001)
+    or holds_within(plan, tank_m3, temperature_c, result, 0.0005)
 
   unfed = Conditions { tank_m3, dung_kg_per_day: 0.0, temperature_c }
   if not can_make_methane(plan, unfed, stage => stage.may_support_life()) { return :never_works }
 
-  // The search ignores stability, so its answer is checked by solving on both sides of it.
+  // The search ignores stability, so its answer is checked by solving on both sides of it. One
+  // check may land on the acid formers' tipping point, but they have only one.
   feed = highest_supported_feed(plan, tank_m3, temperature_c)
-  if outcome_at(plan, tank_m3, temperature_c, feed * 0.999) is not :working(_) { return :unsolved }
-  match outcome_at(plan, tank_m3, temperature_c, feed * 1.001) {
-    :sour => :sours_above(feed)
-    :washed_out => :washes_out_above(feed)
-    :working(_) | :unsolved => :unsolved
+  for margin in [0.001, 0.0005] {
+    below = outcome_at(plan, tank_m3, temperature_c, feed * (1.0 - margin))
+    if below is not :working(_) { continue }
+    match outcome_at(plan, tank_m3, temperature_c, feed * (1.0 + margin)) {
+      :sour => return :sours_above(feed)
+      :washed_out => return :washes_out_above(feed)
+      :working(_) | :unsolved => {}
+    }
   }
+
+  :unsolved
 }
 
 fn outcome_at(plan: Plan, tank_m3: F64, temperature_c: Celsius, dung_kg_per_day: F64) -> Outcome {
