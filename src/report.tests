@@ -159,6 +159,18 @@ test "it agrees on plans that reach every kind of row and conclusion" {
   }
 }
 
+test "each month's stable solutions agree with the model" (seed: Int) {
+  plan = random_plan(seed)
+  tank_m3 = plan.tank_sizes_m3[0]
+  rows = solutions_table(plan, tank_m3).lines()[2..].map(line => cells(line))
+  for i, (name, _) in calendar {
+    month = model_month(plan, tank_m3, plan.temperatures_c[i], plan.feed.dung_kg_per_day)
+    stable_gas = rows.filter(row => row[0] == name and row[6] == "stable").map(row => row[5])
+    gas = month.gas_m3_per_day.to_fixed(2)
+    expect stable_gas.join(" ") == if month.is_fragile { "{gas} 0.00" } else { gas }
+  }
+}
+
 test "a limit just below 924.6 kg isn't printed as that" { check_against_model(random_plan(90)) }
 
 test "a tank whose methane formers starve at exactly 944 kg is given 943.9" {
