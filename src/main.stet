@@ -10,7 +10,8 @@ import ./report { write_report }
 import ./sizing { heats_water_all_year, recommend }
 
 // Sizes a dung digester that can heat a milk collection point's wash water all year.
-// Exits with 0 if a tank is recommended, 1 if none is adequate, and 2 if the plan can't be used.
+// Exits with 0 if a tank is recommended, 1 if none is adequate, 2 if the plan can't be used, and 3
+// if the report can't be written.
 data Options {
   plan: cli.FileOrDash,  // a JSON file like examples/village.json, or - for standard input
   solutions: Bool,       // also list every steady solution, stable or not
