@@ -31,6 +31,20 @@ test "microbes whose best growth just matches their decay are unsolved, and not 
   expect find_feed_limit(plan, 10.0, 35.0) == :unsolved
 }
 
+test "so are microbes whose food lets them just match their decay" {
+  // At 44 °C the acid formers starve, and on 1 g/L of acids the methane formers grow by 0.01 a day.
+  (growth, half_saturation, inhibition) = each((0.2, 0.8, 5.0), (0.3, 1.5, 2.0))
+  var plan = village()
+  plan.feed.water_litres_per_kg = 0.0
+  plan.feed.degradable_g_per_kg = 5.0
+  plan.feed.acids_g_per_kg = 1.0
+  plan.acid_formers.max_growth_per_day = 0.1
+  plan.methane_formers.max_growth_per_day = growth
+  plan.methane_formers.half_saturation_g_per_l = half_saturation
+  plan.acid_inhibition_g_per_l = inhibition
+  expect find_feed_limit(plan, 1.0, 44.0) == :unsolved
+}
+
 test "slow acid formers are flushed out along with the methane formers" {
   var plan = village()
   plan.feed.acids_g_per_kg = 0.0
