@@ -1,4 +1,4 @@
-import ./samples { Variation, village }
+import ./samples { TippingTank, Variation, village }
 
 test "a tank sours when it's flushed faster than methane formers can grow at their best" {
   // They grow by at most 0.35 / (1 + 2 √(0.8 / 10)) a day, and decay by 0.01. At 2 litres of slurry
@@ -43,6 +43,14 @@ test "so are microbes whose food lets them just match their decay" {
   plan.methane_formers.half_saturation_g_per_l = half_saturation
   plan.acid_inhibition_g_per_l = inhibition
   expect find_feed_limit(plan, 1.0, 44.0) == :unsolved
+}
+
+test "methane formers are written off only if decay clearly outpaces them" (tank: TippingTank) {
+  // Decay takes over the losses that flushing caused.
+  var plan = TippingTank { ..tank, loses_acid_formers: false }.plan()
+  (share, expected) = each((1.0, FeedLimit.unsolved), (1.0001, FeedLimit.never_works))
+  plan.methane_formers.decay_per_day += share * plan.feed.dung_kg_per_day / 10_000.0
+  expect find_feed_limit(plan, 10.0, 35.0) == expected
 }
 
 test "slow acid formers are flushed out along with the methane formers" {
