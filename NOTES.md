@@ -11,7 +11,7 @@
 - **What if a month has two stable solutions, one working and one sour?** It is labeled working and
   its gas counts, since the spec only rules out unstable solutions. The report calls it fragile.
   Should a fragile month bar a tank from being recommended? The example's 10 m³ is fragile in eight
-  months, and stays sour for good if it's started in January with too little seed. With such a bar,
+  months, and stays sour for years if it's started in January with too little seed. With such a bar,
   none of the example's sizes would be recommended.
 - **Does one month affect the next?** No: each is solved as its own steady state. So a month after a
   sour one may be labeled working, though a real tank would need reseeding first. Gas also
@@ -44,7 +44,8 @@
 - Temperatures are from 0 to 100 °C. Other figures have no upper limit, apart from shares.
 - A tank is sour whenever acid formers live without methane formers, even if heat or too little acid
   is what killed those. It is working if methane formers live on the dung's own acids alone.
-- A tank within about a billionth of a tipping point is unsolved.
+- A tank within about a billionth of a tipping point is unsolved. So is its souring feed, if the
+  methane formers' best growth just matches their decay.
 - The souring feed keeps the plan's dilution, and is rounded down to 0.1 kg, so a tank that tips at
   exactly 200 kg is given 199.9. It's the feed at which a working tank fails. A tank that's already
   sour may need much less before it recovers. Since it's rounded, a plan may work on a little more

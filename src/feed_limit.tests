@@ -1,3 +1,4 @@
+import ./model { model_month }
 import ./samples { TippingTank, Variation, village }
 
 test "a tank sours when it's flushed faster than methane formers can grow at their best" {
@@ -86,15 +87,23 @@ test "a limit that's too large for a float is unsolved" {
   expect find_feed_limit(village(), 1e308, 30.0) == :unsolved
 }
 
+// Asks the slow model, with the methane formers' decay multiplied by `decay_share`.
+fn works_on_a_trickle(take plan: Plan, celsius: F64, decay_share: F64) -> Bool {
+  plan.methane_formers.decay_per_day *= decay_share
+  model_month(plan, 1.0, celsius, 1e-12).label == "working"
+}
+
 test "a tank works on any feed below its limit, and on none above it" (variation: Variation) {
   plan = variation.plan()
   tank_m3 = plan.tank_sizes_m3[0]
   celsius = plan.temperatures_c[0]
   limit = find_feed_limit(plan, tank_m3, celsius)
-  expect limit != :unsolved
+  tips_on_no_feed = works_on_a_trickle(plan, celsius, 1.0 - 1e-9)
+    and not works_on_a_trickle(plan, celsius, 1.0 + 1e-9)
+  expect (limit == :unsolved) == tips_on_no_feed
   for share in [0.0013, 0.11, 0.53, 0.9999, 1.0001, 1.9, 11.0, 1300.0] {
     outcome = outcome_at(plan, tank_m3, celsius, share * (limit.kg_per_day() else 1.0))
-    expect (outcome is :working(_)) == (limit != :never_works and share < 1.0)
+    expect (outcome is :working(_)) == (limit.kg_per_day() is not none and share < 1.0)
   }
 }
 

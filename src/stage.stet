@@ -60,12 +60,17 @@ fn Stage.break_even_levels(self) -> List<F64> {
   [@half_saturation / half_sum, inhibition * half_sum]
 }
 
-pub fn Stage.may_support_life(self) -> Bool { @break_even_levels().any(food => food < @supply) }
+// The food level at which growth is fastest, among those that the supply allows.
+fn Stage.best_food(self) -> F64 {
+  if @peak_food() is some(peak) and peak < @supply { peak } else { @supply }
+}
 
-// On the best food level that the supply allows, growth beats the losses by more than rounding.
-pub fn Stage.supports_life(self) -> Bool {
-  best_food = if @peak_food() is some(peak) and peak < @supply { peak } else { @supply }
-  @spare_growth(best_food) > tolerance
+// Growth can beat the losses by more than rounding.
+pub fn Stage.supports_life(self) -> Bool { @spare_growth(@best_food()) > tolerance }
+
+// Growth can match the losses, or comes too close to call.
+pub fn Stage.may_support_life(self) -> Bool {
+  @break_even_levels().any(food => food < @supply) or @spare_growth(@best_food()).abs() <= tolerance
 }
 
 // Returns every steady state: the living ones, largest population first, and then the empty tank.
