@@ -1,40 +1,32 @@
 # Notes
 
 ## Open questions about the spec
-- **What is the demand?** The spec doesn't list it among the adviser's figures. The plan gives the
-  litres of wash water a day, how hot it must be and the burner's efficiency.
-- **Which temperature is the month's?** One figure is used for both the slurry and the cold water.
-  The tank is unheated, so none of its gas goes to warming it.
-- **Which two-stage model?** The spec names none. This is the usual one for a stirred tank: Monod
-  growth for the acid formers, and Haldane growth, which too much acid slows, for the methane
-  formers. It has no pH, alkalinity or ammonia.
-- **What if a month has two stable solutions, one working and one sour?** It is labeled working and
-  its gas counts, since the spec only rules out unstable solutions. The report calls it fragile.
-  Should a fragile month bar a tank from being recommended? The example's 10 m³ is fragile in eight
-  months, and stays sour for years if it's started in January with too little seed. With such a bar,
-  none of the example's sizes would be recommended.
-- **Does one month affect the next?** No: each is solved as its own steady state. So a month after a
-  sour one may be labeled working, though a real tank would need reseeding first. Gas also
-  lags the weather: followed day by day, the example's 10 m³ gives about 2% less in January than is
-  reported. Should a tank have to beat demand by a margin?
-- **Is the smallest adequate size one of the adviser's sizes?** It is taken to be. Sizes between
-  them aren't tried.
-- **Should the report also give the feed at which gas falls short?** It gives only the souring feed.
-  An overfed tank can miss demand on less than that, while it still works.
-- **Should figures that no digester could have be refused?** They're accepted, since the spec gives no
-  ranges. Such a plan may print "unsolved" or "Infinity", or "never works" where exact arithmetic
-  would allow a vanishingly small feed.
+None.
 
 ## Rules that must always hold
+Rules 1 to 4 and 6 hold of a schedule too, where a tank is adequate if it's met in every month.
+
 1. Each of the twelve months is labeled exactly once as working, sour, washed out or unsolved.
 2. Gas from an unstable solution never counts toward demand.
 3. A tank is recommended only if it meets demand in every month.
 4. The recommended tank is the smallest adequate one, and if any is adequate, one is recommended.
 5. The tank works just below the feed rate that is said to sour it, and just above it is sour, or
    washed out where the report says so.
-6. No month is promised more methane than its dung holds.
+6. No month is promised more methane than its own dung holds.
+7. In a schedule, the tank works and meets demand on every whole feed from Least to Most, and Feed
+   is at least SLACK from both.
+8. No smaller Feed would do, and a month is left without one only if there's none.
 
 ## Other rules
+- A month's one temperature is that of both the slurry and the cold water. The tank is unheated, so
+  none of its gas goes to warming it.
+- The model has no pH, alkalinity or ammonia.
+- A month with two stable solutions, one working and one not, is labeled working and called fragile.
+  Its gas counts, and it doesn't bar a tank.
+- Each month is solved as its own steady state, so one may be labeled working after a sour one.
+- Only the listed sizes are tried.
+- Figures that no digester could have are accepted. Such a plan may print "unsolved" or "Infinity",
+  or "never works" where exact arithmetic would allow a vanishingly small feed.
 - A month meets demand only if it's working, even if its water is already hot enough. Gas that
   exactly equals demand meets it, and the comparison is made before rounding for print.
 - Gas isn't stored from one month to the next. February has 28 days.
@@ -52,3 +44,7 @@
   than is printed.
 - A limit is marked "(washes out)" if the acid formers are gone too by 0.1% above it.
 - Tanks are reported from smallest to largest, and a repeated size is reported once.
+- "More than … would stop it" compares the months' souring feeds before they're rounded for print.
+  Two months with different dung are tied if their multiples agree to twelve digits.
+- A feed on which the month is unsolved isn't good. So a tipping point that falls on a whole number
+  of kg ends a run of good feeds, even if the tank works on both sides of it.
