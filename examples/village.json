@@ -2,7 +2,7 @@
 // Concentrations are of chemical oxygen demand (COD).
 {
   "feed": {
-    "dung_kg_per_day": 200,
+    "dung_kg_per_day": 200,       // or a list of twelve, from January
     "water_litres_per_kg": 1,     // the dilution
     "degradable_g_per_kg": 80,    // what acid formers can digest in a kilogram of dung
     "acids_g_per_kg": 4           // acids that are in it already
@@ -14,7 +14,7 @@
   "tank_sizes_m3": [2, 6, 8, 10, 14],
 
   "wash_water": {
-    "litres_per_day": 300,
+    "litres_per_day": 300,        // or a list of twelve, from January
     "hot_c": 70,
     "burner_efficiency": 0.55     // the share of the gas's heat that reaches the water
   },

@@ -22,7 +22,7 @@ test "a balance that was worked out by hand" {
   plan = Plan {
     ..village(),
     feed: Feed {
-      dung_kg_per_day: 250.0,
+      dung_kg_per_day: :all_year(250.0),
       water_litres_per_kg: 3.0,
       degradable_g_per_kg: 88.0,
       acids_g_per_kg: 20.0,
@@ -54,14 +54,15 @@ test "a balance that was worked out by hand" {
 fn first_tank_in_january(plan: Plan) -> Conditions {
   Conditions {
     tank_m3: plan.tank_sizes_m3[0],
-    dung_kg_per_day: plan.feed.dung_kg_per_day,
+    dung_kg_per_day: plan.dung_kg_per_day(:january),
     temperature_c: plan.temperatures_c[0],
   }
 }
 
 test "no solution makes more methane than the dung holds" (variation: Variation) {
   plan = variation.plan()
-  grams = plan.feed.dung_kg_per_day * (plan.feed.degradable_g_per_kg + plan.feed.acids_g_per_kg)
+  grams =
+    plan.dung_kg_per_day(:january) * (plan.feed.degradable_g_per_kg + plan.feed.acids_g_per_kg)
   for solution in find_solutions(plan, first_tank_in_january(plan)) {
     expect 0.0 <= solution.methane_m3_per_day <= grams * 0.00035
     expect (solution.methane_m3_per_day > 0.0) == solution.methane_formers.is_alive()

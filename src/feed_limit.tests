@@ -50,7 +50,7 @@ test "methane formers are written off only if decay clearly outpaces them" (tank
   // Decay takes over the losses that flushing caused.
   var plan = TippingTank { ..tank, loses_acid_formers: false }.plan()
   (share, expected) = each((1.0, FeedLimit.unsolved), (1.0001, FeedLimit.never_works))
-  plan.methane_formers.decay_per_day += share * plan.feed.dung_kg_per_day / 10_000.0
+  plan.methane_formers.decay_per_day += share * plan.dung_kg_per_day(:january) / 10_000.0
   expect find_feed_limit(plan, 10.0, 35.0) == expected
 }
 

@@ -1,6 +1,8 @@
 // These tests run the real main on a simulated machine.
 import server/scenarios { CommandResult, run_command, start_command }
-import ./samples { Variation, village_json }
+import ./model { model_figure }
+import ./plan { Positive }
+import ./samples { Variation, village, village_json, village_json_with }
 
 fn with_tool(scene: fn()) {
   scenarios.run(main, autostart: false, files: [("village.json", village_json())], scene)
@@ -16,6 +18,18 @@ test "the example's whole report, from a file or from standard input" with scena
     expect run_command("village.json") == expected
     expect run_command("-", input: village_json()) == expected
     expect run_command("-", input: with_sizes("[14, 8, 2, 10, 8, 6]")) == expected
+  })
+}
+
+const seasons_report: [u8] = embed "../test/seasons.out"
+
+test "each month of the report has its own dung and washing" with scenarios {
+  source = village_json_with(
+    dung: "[180, 250, 220, 180, 150, 150, 160, 170, 190, 220, 240, 240]",
+    litres: "[280, 300, 300, 260, 240, 240, 260, 280, 300, 320, 340, 340]",
+  )
+  with_tool(() => {
+    expect run_command("-", input: source) == CommandResult { stdout: seasons_report.utf8_lossy() }
   })
 }
 
@@ -77,8 +91,6 @@ const month_names =
 // Reads a report as the adviser would, and checks the rules in NOTES.md against what it prints.
 fn check_printed_rules(plan: Plan) {
   report = write_report(plan, recommend(plan))
-  dung = plan.feed.dung_kg_per_day
-  most_gas = dung * (plan.feed.degradable_g_per_kg + plan.feed.acids_g_per_kg) * 0.00035
   var adequate_sizes = List<Text>(), tank_count = 0
   for section in report.split_text("\n\n") {
     (size, some(_)) = section.cut_text(" m³ holds") else continue
@@ -87,7 +99,9 @@ fn check_printed_rules(plan: Plan) {
       .lines()[2..]
       .map(line => line.words().map(word => "{word}"))
     expect rows.map(row => row[0]).join(" ") == month_names
-    for row in rows {
+    for i, row in rows {
+      dung = model_figure(plan.feed.dung_kg_per_day, i)
+      most_gas = dung * (plan.feed.degradable_g_per_kg + plan.feed.acids_g_per_kg) * 0.00035
       expect row[2] is "working" | "sour" | "washed_out" | "unsolved"
       expect row[2] == "working" or (row[3] == "0.0" and row[4] == "0.00" and row[6] == "NO")
       expect not row.has("NaN") and row[3] != "Infinity" and row[4] != "Infinity"
@@ -120,6 +134,13 @@ test "the printed report keeps the rules" (variation: Variation) {
 }
 
 test "it keeps them for any figures that a plan may hold" (plan: Plan) { check_printed_rules(plan) }
+
+test "it keeps them for any monthly figures" (dung: [Positive; 12], litres: [Positive; 12]) {
+  var plan = village()
+  plan.feed.dung_kg_per_day = :by_month(copy dung[..])
+  plan.wash_water.litres_per_day = :by_month(copy litres[..])
+  check_printed_rules(plan)
+}
 
 test "it keeps them when one figure is absurdly large or small" {
   (name, usual) = each(

@@ -1,6 +1,6 @@
 // A slow version of the chemistry, written from README.md. It shares no code with the solver, and
 // finds where growth meets the losses by halving, where the solver uses the quadratic formula.
-import ./plan { Microbes, Plan, WashWater }
+import ./plan { Microbes, Plan, Seasonal, WashWater }
 
 pub data ModelMonth { label: Text, gas_m3_per_day: F64 = 0.0, is_fragile: Bool = false }
 
@@ -52,7 +52,16 @@ pub fn model_month(plan: Plan, tank_m3: F64, celsius: F64, dung_kg_per_day: F64)
   }
 }
 
-pub fn model_demand(water: WashWater, celsius: F64) -> F64 {
-  megajoules = 0.004186 * water.litres_per_day * max(water.hot_c - celsius, 0.0)
+// Months are counted from 0.
+pub fn model_figure(seasonal: Seasonal, month: Int) -> F64 {
+  match seasonal {
+    :all_year(figure) => figure
+    :by_month(figures) => figures[month]
+  }
+}
+
+pub fn model_demand(water: WashWater, month: Int, celsius: F64) -> F64 {
+  litres = model_figure(water.litres_per_day, month)
+  megajoules = 0.004186 * litres * max(water.hot_c - celsius, 0.0)
   megajoules / (35.8 * water.burner_efficiency)
 }

@@ -45,7 +45,7 @@ test "a tank at its tipping point is unsolved, though it has a stable sour solut
 test "any tank is unsolved at its tipping point, and solved on both sides" (tank: TippingTank) {
   plan = tank.plan()
   labels = [0.9999, 1.0, 1.0001].map(share => {
-    dung_kg_per_day = plan.feed.dung_kg_per_day * share
+    dung_kg_per_day = plan.dung_kg_per_day(:january) * share
     "{find_outcome(plan, Conditions { tank_m3: 10.0, dung_kg_per_day, temperature_c: 35.0 }).label()}"
   })
 
@@ -84,7 +84,7 @@ test "an ordinary tank has a stable solution, or is at a tipping point" (variati
   plan = variation.plan()
   conditions = Conditions {
     tank_m3: plan.tank_sizes_m3[0],
-    dung_kg_per_day: plan.feed.dung_kg_per_day,
+    dung_kg_per_day: plan.dung_kg_per_day(:january),
     temperature_c: plan.temperatures_c[0],
   }
 

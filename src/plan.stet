@@ -8,6 +8,7 @@ pub type Efficiency = F64 where 0.0 < it <= 1.0, "must be above 0 and at most 1"
 pub type CellYield = F64 where 0.0 < it < 1.0, "must be above 0 and below 1"
 pub type Theta = F64 where it >= 1.0 and it.is_finite(), "must be at least 1"
 pub type Temperatures = List<Celsius> where it.size == 12, "must list 12 months"
+pub type TwelveFigures = List<Positive> where it.size == 12, "must list 12 months"
 pub type TankSizes = List<Positive> where it.size > 0, "must list at least one size"
 
 pub table Month | title: Str  | days: Int {
@@ -25,14 +26,29 @@ pub table Month | title: Str  | days: Int {
   december      | "December"  | 31
 }
 
+// A plan gives this as one number, or as a list of twelve from January.
+pub type Seasonal = all_year(Positive) | by_month(TwelveFigures)
+
+pub Seasonal is Json { tag = :untagged }
+
+fn Seasonal.in_month(self, month: Month) -> Positive {
+  claim if self is :all_year(figure) { result == figure }
+  claim if self is :by_month(figures) { result == figures[Int(month)] }
+
+  match self {
+    :all_year(figure) => figure
+    :by_month(figures) => figures[Int(month)]
+  }
+}
+
 pub data Feed {
-  dung_kg_per_day: Positive,
+  dung_kg_per_day: Seasonal,
   water_litres_per_kg: NonNegative,
   degradable_g_per_kg: NonNegative,
   acids_g_per_kg: NonNegative,
 }
 
-pub data WashWater { litres_per_day: Positive, hot_c: Celsius, burner_efficiency: Efficiency }
+pub data WashWater { litres_per_day: Seasonal, hot_c: Celsius, burner_efficiency: Efficiency }
 
 pub data Microbes {
   max_growth_per_day: Positive,
@@ -62,3 +78,11 @@ pub fn parse_plan(source: [u8]) -> Plan {
 }
 
 pub fn Plan.temperature(self, month: Month) -> Celsius { @temperatures_c[Int(month)] }
+
+pub fn Plan.dung_kg_per_day(self, month: Month) -> Positive {
+  @feed.dung_kg_per_day.in_month(month)
+}
+
+pub fn Plan.wash_litres_per_day(self, month: Month) -> Positive {
+  @wash_water.litres_per_day.in_month(month)
+}

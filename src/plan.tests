@@ -1,8 +1,8 @@
-import ./samples { village_json }
+import ./samples { village_json, village_json_with }
 
 test "the example is read, with January first" {
   plan = parse_plan(village_json())
-  expect plan.feed.dung_kg_per_day == 200.0
+  expect plan.feed.dung_kg_per_day == :all_year(200.0)
   expect plan.tank_sizes_m3 == [2.0, 6.0, 8.0, 10.0, 14.0]
   expect plan.temperature(:january) == 20.0 and plan.temperature(:december) == 21.0
 }
@@ -40,4 +40,32 @@ test "a number that isn't finite is refused" {
 test "a misspelled or missing name is refused" {
   expect refusal("hot_c", "hot") == `"wash_water.hot": isn't allowed here. Did you mean hot_c?`
   expect refusal(`"hot_c": 70,`, "") == `"wash_water.hot_c": is needed`
+}
+
+test "dung and washing are each one number, or twelve from January" {
+  twelve = "[1, 2, 3, 4, 5, 6, 7, 8, 9, 10, 11, 12]"
+  month = each(Month.all)
+  seasonal_dung = parse_plan(village_json_with(dung: twelve))
+  expect seasonal_dung.dung_kg_per_day(month) == F64(Int(month) + 1)
+  expect seasonal_dung.wash_litres_per_day(month) == 300.0
+
+  seasonal_washing = parse_plan(village_json_with(litres: twelve))
+  expect seasonal_washing.dung_kg_per_day(month) == 200.0
+  expect seasonal_washing.wash_litres_per_day(month) == F64(Int(month) + 1)
+}
+
+test "any other list is refused by the figure's name" {
+  (usual, name) = each((": 200", "feed.dung_kg_per_day"), (": 300", "wash_water.litres_per_day"))
+  eleven = "1{", 1".repeat(10)}"
+  for list in ["", "1", "{eleven}", "{eleven}, 1, 1"] {
+    expect refusal(usual, ": [{list}]") == "\"{name}\": must list 12 months"
+  }
+
+  for last in ["0", "-1"] {
+    expect refusal(usual, ": [{eleven}, {last}]") == "\"{name}[11]\": must be above 0"
+  }
+
+  for last in ["1e999", `"Infinity"`, `"1"`, "null", "[1]"] {
+    expect refusal(usual, ": [{eleven}, {last}]").starts_with("\"{name}[11]\"")
+  }
 }

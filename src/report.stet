@@ -98,15 +98,23 @@ fn year_rows(plan: Plan, tank: TankYear) -> List<List<Text>> {
   rows
 }
 
+// Gives the shortest and the longest stay, or just one figure if they print alike.
+fn days_held_text(plan: Plan, tank_m3: F64) -> Text {
+  days = Month.all
+    .map(month => tank_m3 / slurry_litres_per_day(plan, plan.dung_kg_per_day(month)) * 1000.0)
+    .sorted()
+  (shortest, longest) = (days[0].to_fixed(1), days[11].to_fixed(1))
+  if shortest == longest { shortest } else { "{shortest} to {longest}" }
+}
+
 fn year_heading(plan: Plan, tank: TankYear) -> Text {
   claim result.starts_with("{size_text(tank.tank_m3)} holds")
   claim result.ends_with(
     "meets demand in {tank.months.count(entry => entry.meets_demand())} of 12 months.\n"
   )
 
-  days_held = tank.tank_m3 / slurry_litres_per_day(plan, plan.feed.dung_kg_per_day) * 1000.0
   months_met = tank.months.count(entry => entry.meets_demand())
-  "{size_text(tank.tank_m3)} holds its slurry for {days_held.to_fixed(1)} days, "
+  "{size_text(tank.tank_m3)} holds its slurry for {days_held_text(plan, tank.tank_m3)} days, "
     + "and meets demand in {months_met} of 12 months.\n"
 }
 
@@ -153,18 +161,29 @@ fn solutions_table(plan: Plan, tank_m3: F64) -> Text {
 
 fn month_names(months: [Month]) -> Text { months.map(month => month.title).join(", ") }
 
-// Names the month in which the tank can take the least dung.
+data FeedMargin { month: Month, limit_kg: F64, dung_kg: F64 }
+
+// The limit is a smaller multiple of the dung than the other's is. Rounding mustn't make a tie of
+// two limits for the same dung, nor break one between months whose dung differs.
+fn FeedMargin.is_tighter_than(self, other: FeedMargin) -> Bool {
+  if @dung_kg == other.dung_kg { return @limit_kg < other.limit_kg }
+  @limit_kg / @dung_kg < other.limit_kg / other.dung_kg * (1.0 - 1e-12)
+}
+
+// Names the month whose dung comes closest to stopping the tank, or the earliest of several.
 fn overfeeding_warning(plan: Plan, tank_m3: F64) -> Text {
-  var limits = List<(Month, F64)>()
+  var tightest: FeedMargin? = none
   for month in Month.all {
     limit = find_feed_limit(plan, tank_m3, plan.temperature(month))
-    feed = limit.kg_per_day() else return "Its feed limit in {month.title} is unsolved.\n"
-    limits.push((month, feed))
+    limit_kg = limit.kg_per_day() else return "Its feed limit in {month.title} is unsolved.\n"
+    margin = FeedMargin { month, limit_kg, dung_kg: plan.dung_kg_per_day(month) }
+    if tightest is some(earlier) and not margin.is_tighter_than(earlier) { continue }
+    tightest = margin
   }
 
-  (month, feed) = limits.min_by(((_, limit)) => limit) else panic("a year has months")
-  "More than {feed_text(feed)} kg of dung a day would stop it in {month.title}. "
-    + "The plan feeds it {plan.feed.dung_kg_per_day} kg.\n"
+  FeedMargin { month, limit_kg, dung_kg } = tightest else panic("a year has months")
+  "More than {feed_text(limit_kg)} kg of dung a day would stop it in {month.title}. "
+    + "The plan feeds it {dung_kg} kg.\n"
 }
 
 fn fragility_warning(plan: Plan, tank_m3: F64) -> Text {

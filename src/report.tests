@@ -1,5 +1,6 @@
-import ./model { model_demand, model_month }
-import ./samples { TippingTank, random_plan, village }
+import ./model { model_demand, model_figure, model_month }
+import ./plan { Positive }
+import ./samples { TippingTank, random_plan, random_seasonal_plan, village }
 import ./sizing { recommend }
 
 test "a feed limit is rounded down" {
@@ -13,6 +14,33 @@ test "the warning names the month with the lowest limit, which may be a hot one"
   plan.temperatures_c[4] = 44.0  // Growth is a tenth of its best: 5,000 × (0.0223544 - 0.01) kg.
   expect overfeeding_warning(plan, 10.0)
     == "More than 61.7 kg of dung a day would stop it in May. The plan feeds it 200 kg.\n"
+}
+
+test "the warning names the earliest of the months whose limits are the same multiple" {
+  // Without decay a limit follows growth, which loses a tenth of its best for each degree above 35.
+  var plan = Plan { ..village(), temperatures_c: List.filled(12, 35.0) }
+  var dung: List<Positive> = List.filled(12, 200.0)
+  (hot_month, degrees) = (each(0, 5), F64(each(1..=9)))
+  plan.methane_formers.decay_per_day = 0.0
+  plan.temperatures_c[hot_month] = 35.0 + degrees
+  dung[hot_month] = 200.0 - 20.0 * degrees
+  plan.feed.dung_kg_per_day = :by_month(dung)
+  expect overfeeding_warning(plan, 10.0).ends_with("in January. The plan feeds it {dung[0]} kg.\n")
+}
+
+test "with one figure for dung it names the lowest limit, even if the multiples overflow" {
+  var plan = village()
+  plan.temperatures_c[4] = 44.0
+  plan.feed.dung_kg_per_day = :all_year(1e-308)
+  expect overfeeding_warning(plan, 10.0).contains("would stop it in May.")
+}
+
+test "the days that slurry is held are a range only if its ends print differently" {
+  (december, expected) = each((200.1, "25.0"), (201.0, "24.9 to 25.0"), (20.0, "25.0 to 250.0"))
+  var plan = village(), dung: List<Positive> = List.filled(12, 200.0)
+  dung[11] = december
+  plan.feed.dung_kg_per_day = :by_month(dung)
+  expect days_held_text(plan, 10.0) == expected
 }
 
 test "the warning gives no figure if a month's limit is unknown" {
@@ -78,8 +106,8 @@ fn check_table(plan: Plan, tank_m3: F64, section: Str) -> PrintedYear {
   var year = PrintedYear {}
   for i, (name, days) in calendar {
     celsius = plan.temperatures_c[i]
-    month = model_month(plan, tank_m3, celsius, plan.feed.dung_kg_per_day)
-    demand = model_demand(plan.wash_water, celsius)
+    month = model_month(plan, tank_m3, celsius, model_figure(plan.feed.dung_kg_per_day, i))
+    demand = model_demand(plan.wash_water, i, celsius)
     is_met = month.label == "working" and month.gas_m3_per_day >= demand
     row = cells(lines[2 + i])
     expect row[..7].join("|")
@@ -100,21 +128,28 @@ fn check_table(plan: Plan, tank_m3: F64, section: Str) -> PrintedYear {
     if row[7].cut(' ').0.to_float() is some(feed) { year.limits.push((name, feed)) }
   }
 
-  days_held = 1000.0 * tank_m3 / plan.feed.dung_kg_per_day / (1.0 + plan.feed.water_litres_per_kg)
+  dung = List.filled_by(12, i => model_figure(plan.feed.dung_kg_per_day, i)).sorted()
+  kg_held = 1000.0 * tank_m3 / (1.0 + plan.feed.water_litres_per_kg)
+  var days_held = [dung[11], dung[0]].map(kg => (kg_held / kg).to_fixed(1))
+  days_held.dedup()
   expect lines[0]
-    == "{tank_m3} m³ holds its slurry for {days_held.to_fixed(1)} days, and meets demand in {12 - year.short.size} of 12 months."
+    == "{tank_m3} m³ holds its slurry for {days_held.join(" to ")} days, and meets demand in {12 - year.short.size} of 12 months."
   year
 }
 
 fn check_recommendation(plan: Plan, tank_m3: F64, year: PrintedYear, lines: [Str]) {
   expect lines[0].starts_with("Recommended: {tank_m3} m³,")
 
-  // Several months' limits may round to the lowest.
-  lowest = year.limits.map(((_, feed)) => feed).min() else panic("an adequate tank has limits")
-  expect year.limits.any(((name, feed)) => {
-    feed == lowest
+  // Each limit is up to 0.1 kg more than is printed, so several months may be the tightest.
+  expect year.limits.size == 12
+  months = List.filled_by(12, i => {
+    (year.limits[i].0, year.limits[i].1, model_figure(plan.feed.dung_kg_per_day, i))
+  })
+
+  expect months.any(((name, feed, dung)) => {
+    months.all(((_, other_feed, other_dung)) => feed / dung < (other_feed + 0.099999) / other_dung)
       and lines[1]
-        == "More than {feed.to_fixed(1)} kg of dung a day would stop it in {name}. The plan feeds it {plan.feed.dung_kg_per_day} kg."
+        == "More than {feed.to_fixed(1)} kg of dung a day would stop it in {name}. The plan feeds it {dung} kg."
   })
 
   expect lines[2..].join("\n")
@@ -143,6 +178,10 @@ test "every figure in the report agrees with a slow model" (seed: Int) {
   check_against_model(random_plan(seed))
 }
 
+test "it agrees when dung and washing follow the seasons" (seed: Int) {
+  check_against_model(random_seasonal_plan(seed))
+}
+
 test "it agrees on plans that reach every kind of row and conclusion" {
   var reports = ""
   for seed in 0..40 {
@@ -160,11 +199,12 @@ test "it agrees on plans that reach every kind of row and conclusion" {
 }
 
 test "each month's stable solutions agree with the model" (seed: Int) {
-  plan = random_plan(seed)
+  plan = each(random_plan(seed), random_seasonal_plan(seed))
   tank_m3 = plan.tank_sizes_m3[0]
   rows = solutions_table(plan, tank_m3).lines()[2..].map(line => cells(line))
   for i, (name, _) in calendar {
-    month = model_month(plan, tank_m3, plan.temperatures_c[i], plan.feed.dung_kg_per_day)
+    dung = model_figure(plan.feed.dung_kg_per_day, i)
+    month = model_month(plan, tank_m3, plan.temperatures_c[i], dung)
     stable_gas = rows.filter(row => row[0] == name and row[6] == "stable").map(row => row[5])
     gas = month.gas_m3_per_day.to_fixed(2)
     expect stable_gas.join(" ") == if month.is_fragile { "{gas} 0.00" } else { gas }
@@ -191,5 +231,5 @@ test "however a tank tips, its limit is printed just below the feed that tips it
 ) {
   plan = tank.plan()
   printed = limit_text(find_feed_limit(plan, 10.0, 35.0))
-  expect printed == "{(plan.feed.dung_kg_per_day - 0.1).to_fixed(1)} (washes out)"
+  expect printed == "{(plan.dung_kg_per_day(:january) - 0.1).to_fixed(1)} (washes out)"
 }

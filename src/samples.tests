@@ -1,10 +1,18 @@
 // Plans that the tests of several modules share.
 import random
-import ./plan { Celsius, Feed, Microbes, Plan, Positive, WashWater, parse_plan }
+import ./plan { Celsius, Feed, Microbes, Month, Plan, Positive, WashWater, parse_plan }
 
 const village_bytes: [u8] = embed "../examples/village.json"
 
 pub fn village_json() -> Text { village_bytes.utf8_lossy() }
+
+// The example, with other JSON for these three figures.
+pub fn village_json_with(dung: Str = "200", litres: Str = "300", sizes: Str = "[10]") -> Text {
+  village_json()
+    .replace(`"dung_kg_per_day": 200`, `"dung_kg_per_day": ` + dung)
+    .replace(`"litres_per_day": 300`, `"litres_per_day": ` + litres)
+    .replace("[2, 6, 8, 10, 14]", sizes)
+}
 
 pub fn village() -> Plan {
   parse_plan(village_bytes) catch e { panic("the example is invalid: {e}") }
@@ -31,7 +39,7 @@ pub data Variation {
 pub fn Variation.plan(self) -> Plan {
   var plan = village()
   plan.feed = Feed {
-    dung_kg_per_day: F64(@dung * 20),
+    dung_kg_per_day: :all_year(F64(@dung * 20)),
     water_litres_per_kg: F64(@water - 1) / 10.0,
     degradable_g_per_kg: F64(@strength * 5),
     acids_g_per_kg: F64(@strength % 7),
@@ -44,7 +52,7 @@ pub fn Variation.plan(self) -> Plan {
   }
 
   plan.acid_inhibition_g_per_l = F64(@inhibition)
-  plan.wash_water.litres_per_day = F64(@wash_water * 10)
+  plan.wash_water.litres_per_day = :all_year(F64(@wash_water * 10))
   plan.temperatures_c =
     @temperatures.map(degrees => F64(if @is_mild { 25 + degrees / 4 } else { degrees }))
   plan.tank_sizes_m3 = [F64(@tank)] + @other_tanks.map(size => F64(size))
@@ -79,7 +87,7 @@ pub fn random_plan(seed: Int) -> Plan {
   for _ in 0..=rng.below(4) { tank_sizes_m3.push(between(edit rng, 1.0, 200.0)) }
   Plan {
     feed: Feed {
-      dung_kg_per_day: between(edit rng, 30.0, 1500.0),
+      dung_kg_per_day: :all_year(between(edit rng, 30.0, 1500.0)),
       water_litres_per_kg: zero_or_between(edit rng, 0.2, 5.0),
       degradable_g_per_kg: zero_or_between(edit rng, 10.0, 300.0),
       acids_g_per_kg: zero_or_between(edit rng, 0.5, 40.0),
@@ -87,7 +95,7 @@ pub fn random_plan(seed: Int) -> Plan {
     temperatures_c,
     tank_sizes_m3,
     wash_water: WashWater {
-      litres_per_day: between(edit rng, 10.0, 1000.0),
+      litres_per_day: :all_year(between(edit rng, 10.0, 1000.0)),
       hot_c: between(edit rng, 30.0, 95.0),
       burner_efficiency: between(edit rng, 0.2, 1.0),
     },
@@ -95,6 +103,20 @@ pub fn random_plan(seed: Int) -> Plan {
     methane_formers: random_microbes(edit rng),
     acid_inhibition_g_per_l: between(edit rng, 0.3, 100.0),
   }
+}
+
+// The same plan, but with its own dung and washing in each month.
+pub fn random_seasonal_plan(seed: Int) -> Plan {
+  var rng = random.new(~seed), plan = random_plan(seed)
+  var dung = List<Positive>(), litres = List<Positive>()
+  for month in Month.all {
+    dung.push(plan.dung_kg_per_day(month) * between(edit rng, 0.5, 2.0))
+    litres.push(plan.wash_litres_per_day(month) * between(edit rng, 0.5, 2.0))
+  }
+
+  plan.feed.dung_kg_per_day = :by_month(dung)
+  plan.wash_water.litres_per_day = :by_month(litres)
+  plan
 }
 
 type Zeros = Int where 0 <= it <= 40
@@ -115,7 +137,7 @@ pub fn TippingTank.plan(self) -> Plan {
   var plan = Plan { ..village(), temperatures_c: List.filled(12, 35.0), tank_sizes_m3: [10.0] }
   supply = F64(@food) / 2.0
   plan.feed = Feed {
-    dung_kg_per_day: F64(@dung * 20),
+    dung_kg_per_day: :all_year(F64(@dung * 20)),
     water_litres_per_kg: 0.0,
     degradable_g_per_kg: if @loses_acid_formers { supply } else { 0.0 },
     acids_g_per_kg: if @loses_acid_formers { 0.0 } else { supply },
@@ -123,7 +145,7 @@ pub fn TippingTank.plan(self) -> Plan {
 
   half = F64(@half_saturation) / (10.0).powi(@half_saturation_zeros)
   decay = F64(@decay else 0) / 100.0
-  loss = plan.feed.dung_kg_per_day / 10_000.0 + decay
+  loss = plan.dung_kg_per_day(:january) / 10_000.0 + decay
   microbes = Microbes {
     ..plan.methane_formers,
     half_saturation_g_per_l: half,

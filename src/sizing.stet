@@ -13,27 +13,27 @@ pub fn demand_m3_per_day(plan: Plan, month: Month) -> F64 {
   claim result >= 0.0
 
   // Burning it gives the water just the heat that it needs. Both are in megajoules.
-  claim if plan.wash_water.litres_per_day <= 1e15 and plan.wash_water.burner_efficiency >= 1e-15 {
+  claim if plan.wash_litres_per_day(month) <= 1e15 and plan.wash_water.burner_efficiency >= 1e-15 {
     rise = plan.wash_water.hot_c - plan.temperatures_c[Int(month)]
-    needed = if rise > 0.0 { 0.004186 * plan.wash_water.litres_per_day * rise } else { 0.0 }
+    needed = if rise > 0.0 { 0.004186 * plan.wash_litres_per_day(month) * rise } else { 0.0 }
     given = 35.8 * result * plan.wash_water.burner_efficiency
     (given - needed).abs() <= 1e-12 * needed + 1e-12
   }
 
   water = plan.wash_water
   degrees = max(water.hot_c - plan.temperature(month), 0.0)
-  water.litres_per_day * degrees * water_kj_per_litre_degree / methane_kj_per_m3
+  plan.wash_litres_per_day(month) * degrees * water_kj_per_litre_degree / methane_kj_per_m3
     / water.burner_efficiency
 }
 
 pub fn conditions_in(plan: Plan, tank_m3: F64, month: Month) -> Conditions {
   claim identical(result.tank_m3, tank_m3)
-  claim result.dung_kg_per_day == plan.feed.dung_kg_per_day
+  claim result.dung_kg_per_day == plan.dung_kg_per_day(month)
   claim result.temperature_c == plan.temperatures_c[Int(month)]
 
   Conditions {
     tank_m3,
-    dung_kg_per_day: plan.feed.dung_kg_per_day,
+    dung_kg_per_day: plan.dung_kg_per_day(month),
     temperature_c: plan.temperature(month),
   }
 }
@@ -93,7 +93,7 @@ pub fn assess_tank(plan: Plan, tank_m3: F64) -> TankYear {
   // No month is promised more methane than its dung holds.
   claim every entry in result.months {
     gas = entry.outcome.methane_m3_per_day()
-    gas == 0.0 or 0.0 < gas <= methane_in_slurry(plan.feed, plan.feed.dung_kg_per_day)
+    gas == 0.0 or 0.0 < gas <= methane_in_slurry(plan.feed, plan.dung_kg_per_day(entry.month))
   }
 
   var months = List<TankMonth>()
