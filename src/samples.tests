@@ -18,6 +18,17 @@ pub fn village() -> Plan {
   parse_plan(village_bytes) catch e { panic("the example is invalid: {e}") }
 }
 
+// As its feed grows, gas falls while the slow acid formers are flushed out, and then rises again on
+// the dung's own acids.
+pub fn two_humped_village() -> Plan {
+  var plan = Plan { ..village(), temperatures_c: List.filled(12, 35.0), tank_sizes_m3: [10.0] }
+  plan.feed.dung_kg_per_day = :all_year(1200.0)
+  plan.feed.acids_g_per_kg = 20.0
+  plan.acid_formers.max_growth_per_day = 0.15
+  plan.methane_formers.max_growth_per_day = 0.6
+  plan
+}
+
 type Level = Int where 1 <= it <= 40
 type Degrees = Int where 10 <= it <= 48
 

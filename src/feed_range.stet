@@ -1,0 +1,80 @@
+// Finds how much dung a day to give a tank in one month, and how far from that it may stray.
+import ./digester { Conditions, is_stable }
+import ./outcome { find_outcome }
+import ./plan { Month, Plan }
+import ./sizing { demand_m3_per_day }
+
+const max_feed_kg = 100_000
+
+// How many kilograms the daily feed may be off.
+pub type Slack = Int where 0 <= it <= 100_000
+
+pub type WholeFeed = Int where 1 <= it <= max_feed_kg
+
+// Every whole feed from `least` to `most` is good, and the two just outside them aren't.
+pub data FeedRange { feed: WholeFeed, least: WholeFeed, most: WholeFeed }
+
+pub fn conditions_on(plan: Plan, tank_m3: F64, month: Month, kg: WholeFeed) -> Conditions {
+  claim identical(result.tank_m3, tank_m3)
+  claim result.dung_kg_per_day == F64(kg)
+  claim result.temperature_c == plan.temperatures_c[Int(month)]
+
+  Conditions { tank_m3, dung_kg_per_day: F64(kg), temperature_c: plan.temperature(month) }
+}
+
+// On this feed the tank has a stable solution, whose gas covers the month's demand.
+pub spec fn is_good_feed(plan: Plan, tank_m3: F64, month: Month, kg: Int) -> Bool {
+  if kg < 1 or kg > 100_000 { return false }
+  conditions = conditions_on(plan, tank_m3, month, kg)
+  find_outcome(plan, conditions) is :working(solution)
+    and is_stable(plan, conditions, solution)
+    and solution.methane_m3_per_day >= demand_m3_per_day(plan, month)
+}
+
+pub spec fn are_good_feeds(plan: Plan, tank_m3: F64, month: Month, low: Int, high: Int) -> Bool {
+  every kg in low..=high { is_good_feed(plan, tank_m3, month, kg) }
+}
+
+pub spec fn is_right_range(
+  plan: Plan,
+  tank_m3: F64,
+  month: Month,
+  slack: Slack,
+  found: FeedRange?,
+) -> Bool {
+  range = found else return every feed: Int {
+    not are_good_feeds(plan, tank_m3, month, feed - slack, feed + slack)
+  }
+
+  are_good_feeds(plan, tank_m3, month, range.least, range.most)
+    and range.least + slack <= range.feed <= range.most - slack
+    and not is_good_feed(plan, tank_m3, month, range.least - 1)
+    and not is_good_feed(plan, tank_m3, month, range.most + 1)
+    and every feed: Int {
+      if are_good_feeds(plan, tank_m3, month, feed - slack, feed + slack) { range.feed <= feed }
+    }
+}
+
+// Returns the smallest feed that may be off by `slack`, with the run of good feeds that holds it.
+// Halving wouldn't find it: gas can fall and rise again, and a tipping point can break a run at a
+// single feed. So each feed is tried in turn.
+pub fn find_feed_range(plan: Plan, tank_m3: F64, month: Month, slack: Slack) -> FeedRange? {
+  claim is_right_range(plan, tank_m3, month, slack, result)
+
+  demand = demand_m3_per_day(plan, month)
+
+  // The run so far is from `least` up to just before `kg`.
+  var least = 1, kg = 1
+  while kg <= max_feed_kg {
+    is_good = find_outcome(plan, conditions_on(plan, tank_m3, month, kg)) is :working(solution)
+      and solution.methane_m3_per_day >= demand
+    if not is_good {
+      if kg - least > 2 * slack { break }
+      least = kg + 1
+    }
+
+    kg += 1
+  }
+
+  if kg - least > 2 * slack { FeedRange { feed: least + slack, least, most: kg - 1 } } else { none }
+}

@@ -1,0 +1,45 @@
+import ./samples { two_humped_village, village }
+
+// Returns Feed, Least and Most.
+fn in_january(plan: Plan, tank_m3: F64, slack: Slack) -> (Int, Int, Int)? {
+  range = try find_feed_range(plan, tank_m3, :january, slack)
+  (range.feed, range.least, range.most)
+}
+
+test "the feed is the slack above the least good one, while the run has room for it" {
+  expect in_january(village(), 10.0, 0) == (162, 162, 256)
+  expect in_january(village(), 10.0, 10) == (172, 162, 256)
+  expect in_january(village(), 10.0, 47) == (209, 162, 256)
+  expect in_january(village(), 10.0, 48) is none
+}
+
+test "it doesn't depend on how much dung there is" {
+  var plan = village()
+  plan.feed.dung_kg_per_day = :all_year(each(0.5, 1e6))
+  expect in_january(plan, 10.0, 10) == (172, 162, 256)
+}
+
+test "a run that's too short is passed over for a later one" {
+  var plan = two_humped_village()
+  plan.wash_water.litres_per_day = :all_year(805.0)
+  expect in_january(plan, 10.0, 31) == (315, 284, 347)
+  expect in_january(plan, 10.0, 32) == (971, 939, 1866)
+}
+
+test "one unsolved feed breaks a run" {
+  // The acid formers grow by at most 0.075 a day, and 275 kg flush them at that less their decay.
+  var plan = two_humped_village()
+  plan.acid_formers.half_saturation_g_per_l = 40.0
+  plan.wash_water.hot_c = 35.0
+  expect find_outcome(plan, conditions_on(plan, 10.0, :january, 275)) == :unsolved
+  expect in_january(plan, 10.0, 136) == (137, 1, 274)
+  expect in_january(plan, 10.0, 137) == (413, 276, 1866)
+}
+
+test "no feed below 1 kg or above 100,000 is good" {
+  var plan = two_humped_village()
+  plan.wash_water.hot_c = 35.0
+  expect in_january(plan, 1000.0, 49_999) == (50_000, 1, 100_000)
+  expect in_january(plan, 1000.0, 50_000) is none
+  expect in_january(plan, 1000.0, 100_000) is none
+}
