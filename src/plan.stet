@@ -86,3 +86,13 @@ pub fn Plan.dung_kg_per_day(self, month: Month) -> Positive {
 pub fn Plan.wash_litres_per_day(self, month: Month) -> Positive {
   @wash_water.litres_per_day.in_month(month)
 }
+
+pub fn distinct_sizes(plan: Plan) -> List<F64> {
+  claim every i in 1..result.size { result[i - 1] < result[i] }
+  claim every size in plan.tank_sizes_m3 { result.has(size) }
+  claim every size in result { plan.tank_sizes_m3.has(size) }
+
+  var sizes = plan.tank_sizes_m3.sorted()
+  sizes.dedup()
+  sizes
+}

@@ -3,7 +3,7 @@ import unicode
 import ./digester { find_solutions, slurry_litres_per_day }
 import ./feed_limit { FeedLimit, find_feed_limit }
 import ./outcome { Outcome, find_outcome, is_fragile }
-import ./plan { Month, Plan }
+import ./plan { Month, Plan, distinct_sizes }
 import ./sizing { TankMonth, TankYear, assess_tank, conditions_in, demand_m3_per_day, heats_water }
 
 const legend = """
@@ -11,16 +11,6 @@ const legend = """
   "Sours above" is the most dung, in kg a day at the same dilution, on which the tank can work.
   A fragile month works, but could stay sour after a shock, or a start with too little seed.
   """
-
-fn distinct_sizes(plan: Plan) -> List<F64> {
-  claim every i in 1..result.size { result[i - 1] < result[i] }
-  claim every size in plan.tank_sizes_m3 { result.has(size) }
-  claim every size in result { plan.tank_sizes_m3.has(size) }
-
-  var sizes = plan.tank_sizes_m3.sorted()
-  sizes.dedup()
-  sizes
-}
 
 fn size_text(tank_m3: F64) -> Text { "{tank_m3} m³" }
 
