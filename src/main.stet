@@ -1,12 +1,15 @@
-// digester [--solutions] PLAN
+// digester [--solutions] [--schedule SLACK] PLAN
 //
 // Reads an adviser's plan, and prints each tank's year and the smallest adequate size.
 import cli
 import io
 import json
 import system
+import ./feed_range { Slack }
 import ./plan { Plan, parse_plan }
 import ./report { write_report }
+import ./schedule { can_be_fed_all_year, schedule_tanks }
+import ./schedule_report { write_schedules }
 import ./sizing { heats_water_all_year, recommend }
 
 // Sizes a dung digester that can heat a milk collection point's wash water all year.
@@ -15,28 +18,50 @@ import ./sizing { heats_water_all_year, recommend }
 data Options {
   plan: cli.FileOrDash,  // a JSON file like examples/village.json, or - for standard input
   solutions: Bool,       // also list every steady solution, stable or not
+  schedule: Slack?,      // print a feeding schedule instead, for feeds that may be SLACK kg off
 }
 
-Options is cli.Cli { plan as "PLAN" }
+Options is cli.Cli { plan as "PLAN", schedule as "--schedule SLACK" }
 
 fn read_plan(file: cli.FileOrDash) -> Plan {
   reader = io.reader_or_stdin(file.path())
   parse_plan(reader.read_all())
 }
 
-fn main() -> u8 {
-  // Unless output is lost, it prints just the report for the plan that it read, with the size that
-  // `recommend` chose.
-  claim every cli.read<Options>(_, _, _, _, _) returned options {
-    every read_plan(_) returned plan {
-      result == 3 or io.printed() == write_report(plan, recommend(plan), options.solutions).bytes
-    }
+data Advice { report: Text, recommends_tank: Bool }
+
+fn advise(plan: Plan, schedule: Slack?, shows_solutions: Bool) -> Advice {
+  // The report is the one that was asked for, and a tank is recommended if any listed size will do.
+  claim if schedule is some(slack) {
+    result.report == write_schedules(plan, schedule_tanks(plan, slack), shows_solutions)
+      and result.recommends_tank
+        == any size in plan.tank_sizes_m3 { can_be_fed_all_year(plan, size, slack) }
+  } else {
+    result.report == write_report(plan, recommend(plan), shows_solutions)
+      and result.recommends_tank
+        == any size in plan.tank_sizes_m3 { heats_water_all_year(plan, size) }
   }
 
-  // The exit code says whether any listed size heats the water all year.
-  claim every read_plan(_) returned plan {
-    is_adequate = any size in plan.tank_sizes_m3 { heats_water_all_year(plan, size) }
-    result == 3 or result == if is_adequate { 0 } else { 1 }
+  if schedule is some(slack) {
+    schedules = schedule_tanks(plan, slack)
+    report = write_schedules(plan, schedules, shows_solutions)
+    Advice { report, recommends_tank: schedules.recommended() is not none }
+  } else {
+    recommended_m3 = recommend(plan)
+    report = write_report(plan, recommended_m3, shows_solutions)
+    Advice { report, recommends_tank: recommended_m3 is not none }
+  }
+}
+
+fn main() -> u8 {
+  // Unless output is lost, it prints just the report for the plan that it read, and the exit
+  // code says whether a tank is recommended.
+  claim every cli.read<Options>(_, _, _, _, _) returned options {
+    every read_plan(_) returned plan {
+      advised = advise(plan, options.schedule, options.solutions)
+      exit_code = if advised.recommends_tank { 0 } else { 1 }
+      result == 3 or (io.printed() == advised.report.bytes and result == exit_code)
+    }
   }
 
   claim (result == 3) == (io.with_stdout failed _)
@@ -55,11 +80,10 @@ fn main() -> u8 {
     }
   }
 
-  recommended_m3 = recommend(plan)
-  report = write_report(plan, recommended_m3, shows_solutions: options.solutions)
-  io.with_stdout(print => print(report)) catch e {
+  advice = advise(plan, options.schedule, options.solutions)
+  io.with_stdout(print => print(advice.report)) catch e {
     return io.report(3, "digester: the output is incomplete: {e}")
   }
 
-  if recommended_m3 is none { 1 } else { 0 }
+  if advice.recommends_tank { 0 } else { 1 }
 }

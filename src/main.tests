@@ -77,6 +77,80 @@ test "the exit code is 2 if the plan can't be used" with scenarios {
   })
 }
 
+const plenty_schedule: [u8] = embed "../test/schedule_plenty.out"
+const no_slack_schedule: [u8] = embed "../test/schedule_no_slack.out"
+const short_schedule: [u8] = embed "../test/schedule_short.out"
+const two_runs_schedule: [u8] = embed "../test/schedule_two_runs.out"
+
+test "--schedule finds a tank that all of the dung would overfeed" with scenarios {
+  source = village_json_with(dung: "400", sizes: "[14, 8, 10, 8]")
+  with_tool(() => {
+    expect run_command("-", input: source).exit_code == 1
+    expect run_command("--schedule 10 -", input: source)
+      == CommandResult { stdout: plenty_schedule.utf8_lossy() }
+  })
+}
+
+test "a schedule with no slack may use every kilogram, or just one" with scenarios {
+  source = village_json_with(
+    dung: "[162, 200, 200, 200, 1, 200.5, 200, 200, 200, 200, 200, 200]",
+    litres: "[300, 300, 300, 300, 1, 300, 300, 300, 300, 300, 300, 300]",
+  )
+  with_tool(() => {
+    expect run_command("--schedule 0 -", input: source)
+      == CommandResult { stdout: no_slack_schedule.utf8_lossy() }
+  })
+}
+
+test "a schedule that recommends no tank says what each month lacks" with scenarios {
+  source = village_json_with(dung: "[200, 200, 200, 200, 200, 200, 120.5, 200, 200, 200, 200, 200]")
+  with_tool(() => {
+    expect run_command("--schedule 48 -", input: source)
+      == CommandResult { exit_code: 1, stdout: short_schedule.utf8_lossy() }
+  })
+}
+
+test "a schedule moves to a second run of good feeds when the first is too short" with scenarios {
+  source = village_json_with(
+    dung: "1200",
+    litres: "[700, 740, 760, 780, 790, 800, 805, 810, 900, 1100, 1300, 1400]",
+  )
+    .replace("[20, 23, 27, 31, 34, 33, 30, 29, 29, 28, 25, 21]", "[35{", 35".repeat(11)}]")
+    .replace(`"acids_g_per_kg": 4`, `"acids_g_per_kg": 20`)
+    .replace(`"max_growth_per_day": 0.4`, `"max_growth_per_day": 0.15`)
+    .replace(`"max_growth_per_day": 0.35`, `"max_growth_per_day": 0.6`)
+  with_tool(() => {
+    expect run_command("--schedule 30 -", input: source)
+      == CommandResult { exit_code: 1, stdout: two_runs_schedule.utf8_lossy() }
+  })
+}
+
+test "the slack is a whole number from 0 to 100,000" with scenarios {
+  with_tool(() => {
+    expect run_command("--schedule 100000 -", input: with_sizes("[2]")).exit_code == 1
+    for slack in ["2.5", "-1", "100001", "99999999999999999999", "1e2", "ten", ""] {
+      ran = run_command("village.json --schedule {slack}")
+      expect ran.exit_code == 2 and ran.stdout == "" and ran.stderr.contains("--schedule")
+    }
+  })
+}
+
+test "a bad list of monthly figures exits with 2, and is named" with scenarios {
+  with_tool(() => {
+    expect run_command("-", input: village_json_with(litres: "[300{", 300".repeat(10)}]"))
+      == CommandResult {
+        exit_code: 2,
+        stderr: "digester: bad plan: \"wash_water.litres_per_day\": must list 12 months\n",
+      }
+
+    source = village_json_with(dung: "[{"200, ".repeat(11)}0]")
+    expect run_command("--schedule 10 -", input: source) == CommandResult {
+      exit_code: 2,
+      stderr: "digester: bad plan: \"feed.dung_kg_per_day[11]\": must be above 0\n",
+    }
+  })
+}
+
 test "a reader that goes away ends the tool with 141" with scenarios {
   with_tool(() => {
     process = start_command("village.json")

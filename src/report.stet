@@ -1,18 +1,24 @@
 // The report that the adviser reads: a table for each tank, and then the recommendation.
 import unicode
-import ./digester { find_solutions, slurry_litres_per_day }
+import ./digester { Conditions, find_solutions, slurry_litres_per_day }
 import ./feed_limit { FeedLimit, find_feed_limit }
 import ./outcome { Outcome, find_outcome, is_fragile }
 import ./plan { Month, Plan, distinct_sizes }
 import ./sizing { TankMonth, TankYear, assess_tank, conditions_in, demand_m3_per_day, heats_water }
 
+pub const gas_legend =
+  "Gas is methane, in m³ at 0 °C and one atmosphere. Only a stable solution's gas is counted."
+
+pub const fragile_legend =
+  "A fragile month works, but could stay sour after a shock, or a start with too little seed."
+
 const legend = """
-  Gas is methane, in m³ at 0 °C and one atmosphere. Only a stable solution's gas is counted.
+  {gas_legend}
   "Sours above" is the most dung, in kg a day at the same dilution, on which the tank can work.
-  A fragile month works, but could stay sour after a shock, or a start with too little seed.
+  {fragile_legend}
   """
 
-fn size_text(tank_m3: F64) -> Text { "{tank_m3} m³" }
+pub fn size_text(tank_m3: F64) -> Text { "{tank_m3} m³" }
 
 // This rounds down, so that the printed feed isn't one that sours the tank.
 fn feed_text(kg_per_day: F64) -> Text { (kg_per_day - kg_per_day % 0.1).to_fixed(1) }
@@ -26,7 +32,7 @@ fn limit_text(limit: FeedLimit) -> Text {
   }
 }
 
-spec fn names_outcome(word: Str, outcome: Outcome) -> Bool {
+pub spec fn names_outcome(word: Str, outcome: Outcome) -> Bool {
   match outcome {
     :working(_) => word == "working"
     :sour => word == "sour"
@@ -127,12 +133,12 @@ fn tank_section(plan: Plan, tank: TankYear) -> Text {
 }
 
 // Every steady solution behind a tank's labels, including those that don't count.
-fn solutions_table(plan: Plan, tank_m3: F64) -> Text {
+pub fn solutions_table(plan: Plan, tank_m3: F64, conditions_for: fn(Month) -> Conditions) -> Text {
   var rows: List<List<Text>> = [
     ["Month", "Undigested", "Acid formers", "Acids", "Methane formers", "Gas/day", "Stability"],
   ]
   for month in Month.all {
-    for solution in find_solutions(plan, conditions_in(plan, tank_m3, month)) {
+    for solution in find_solutions(plan, conditions_for(month)) {
       rows.push([
         month.title,
         solution.acid_formers.food.to_fixed(3),
@@ -176,13 +182,13 @@ fn overfeeding_warning(plan: Plan, tank_m3: F64) -> Text {
     + "The plan feeds it {dung_kg} kg.\n"
 }
 
-fn fragility_warning(plan: Plan, tank_m3: F64) -> Text {
-  fragile = Month.all.filter(month => is_fragile(plan, conditions_in(plan, tank_m3, month)))
+pub fn fragility_warning(plan: Plan, conditions_for: fn(Month) -> Conditions) -> Text {
+  fragile = Month.all.filter(month => is_fragile(plan, conditions_for(month)))
   if fragile.is_empty() { "" } else { "It is fragile in {month_names(fragile)}.\n" }
 }
 
 // The text begins by recommending this size, or by saying that none is recommended.
-spec fn states_choice(text: [u8], recommended_m3: F64?) -> Bool {
+pub spec fn states_choice(text: [u8], recommended_m3: F64?) -> Bool {
   if recommended_m3 is some(size) {
     text.starts_with("Recommended: {size_text(size)},")
   } else {
@@ -195,7 +201,7 @@ fn recommendation(plan: Plan, tank_m3: F64) -> Text {
 
   "Recommended: {size_text(tank_m3)}, the smallest listed size that meets demand in every month.\n"
     + overfeeding_warning(plan, tank_m3)
-    + fragility_warning(plan, tank_m3)
+    + fragility_warning(plan, month => conditions_in(plan, tank_m3, month))
 }
 
 fn refusal(largest: TankYear) -> Text {
@@ -215,7 +221,10 @@ fn tank_text(plan: Plan, tank_m3: F64, shows_solutions: Bool) -> Text {
   }
 
   var text = tank_section(plan, assess_tank(plan, tank_m3)) + "\n"
-  if shows_solutions { text.add(solutions_table(plan, tank_m3) + "\n") }
+  if shows_solutions {
+    text.add(solutions_table(plan, tank_m3, month => conditions_in(plan, tank_m3, month)) + "\n")
+  }
+
   text
 }
 

@@ -201,7 +201,7 @@ test "it agrees on plans that reach every kind of row and conclusion" {
 test "each month's stable solutions agree with the model" (seed: Int) {
   plan = each(random_plan(seed), random_seasonal_plan(seed))
   tank_m3 = plan.tank_sizes_m3[0]
-  rows = solutions_table(plan, tank_m3).lines()[2..].map(line => cells(line))
+  rows = tank_text(plan, tank_m3, true).trim_end().lines()[17..].map(line => cells(line))
   for i, (name, _) in calendar {
     dung = model_figure(plan.feed.dung_kg_per_day, i)
     month = model_month(plan, tank_m3, plan.temperatures_c[i], dung)

@@ -71,6 +71,8 @@ pub type Schedule { pub readonly tank_m3: F64, pub readonly months: List<Schedul
 
 pub fn Schedule.is_met_all_year(self) -> Bool { @months.all(entry => entry.is_met) }
 
+pub fn Schedule.conditions_in(self, month: Month) -> Conditions { @months[Int(month)].conditions }
+
 pub fn schedule_tank(plan: Plan, tank_m3: F64, slack: Slack) -> Schedule {
   claim identical(result.tank_m3, tank_m3)
   claim result.is_met_all_year() == can_be_fed_all_year(plan, tank_m3, slack)

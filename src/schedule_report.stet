@@ -1,0 +1,160 @@
+// The report of --schedule: each tank's feeds through the year, and then the recommendation.
+import unicode
+import ./feed_range { Slack }
+import ./outcome { is_fragile }
+import ./plan { Month, Plan }
+import ./report {
+  fragile_legend, fragility_warning, gas_legend, names_outcome, size_text, solutions_table,
+  states_choice,
+}
+import ./schedule { Schedule, ScheduledMonth, Schedules }
+import ./sizing { demand_m3_per_day }
+
+fn legend(slack: Slack) -> Text {
+  """
+    {gas_legend}
+    Dung and feeds are in kg a day. Any whole feed from Least to Most will do, so Feed may be {slack} kg off.
+    State and gas are for Feed where the month is met, and otherwise for all of its dung.
+    {fragile_legend}
+    """
+}
+
+// The row's cells say what was proved of this month.
+spec fn is_row_for(row: [Text], plan: Plan, entry: ScheduledMonth) -> Bool {
+  if row.size != 11 { return false }
+  gas = if entry.outcome is :working(solution) { solution.methane_m3_per_day } else { 0.0 }
+  shows_range = if entry.range is some(range) {
+    row[3] == "{range.feed}" and row[4] == "{range.least}" and row[5] == "{range.most}"
+  } else {
+    row[3] == "-" and row[4] == "-" and row[5] == "-"
+  }
+
+  row[0] == entry.month.title
+    and row[1] == plan.temperatures_c[Int(entry.month)].to_fixed(1)
+    and row[2] == "{plan.dung_kg_per_day(entry.month)}"
+    and shows_range
+    and names_outcome(row[6], entry.outcome)
+    and row[7] == gas.to_fixed(2)
+    and row[8] == demand_m3_per_day(plan, entry.month).to_fixed(2)
+    and row[9] == (if entry.is_met { "yes" } else { "NO" })
+    and row[10] == (if is_fragile(plan, entry.conditions) { "fragile" } else { "" })
+}
+
+fn month_row(plan: Plan, entry: ScheduledMonth) -> List<Text> {
+  claim is_row_for(result, plan, entry)
+
+  (feed, least, most) = if entry.range is some(range) {
+    ("{range.feed}", "{range.least}", "{range.most}")
+  } else {
+    ("-", "-", "-")
+  }
+
+  [
+    entry.month.title,
+    plan.temperature(entry.month).to_fixed(1),
+    "{plan.dung_kg_per_day(entry.month)}",
+    feed,
+    least,
+    most,
+    entry.outcome.label(),
+    entry.outcome.methane_m3_per_day().to_fixed(2),
+    demand_m3_per_day(plan, entry.month).to_fixed(2),
+    if entry.is_met { "yes" } else { "NO" },
+    if is_fragile(plan, entry.conditions) { "fragile" } else { "" },
+  ]
+}
+
+const titles: List<Text> = [
+  "Month", "°C", "Dung", "Feed", "Least", "Most", "State", "Gas/day", "Demand/day", "Met",
+]
+
+const columns: List<unicode.Align> = [
+  :left,
+  :right,
+  :right,
+  :right,
+  :right,
+  :right,
+  :left,
+  :right,
+  :right,
+  :left,
+]
+
+fn schedule_rows(plan: Plan, tank: Schedule) -> List<List<Text>> {
+  // Below the titles, each month has exactly one row, in the calendar's order.
+  claim result.size == 13 and result[0] == titles
+  claim every month: Month {
+    is_row_for(result[1 + Int(month)], plan, tank.months[Int(month)])
+  }
+
+  var rows: List<List<Text>> = [titles]
+  for entry in tank.months { rows.push(month_row(plan, entry)) }
+  rows
+}
+
+fn tank_section(plan: Plan, tank: Schedule) -> Text {
+  claim result.ends_with(unicode.format_table(schedule_rows(plan, tank), columns))
+
+  months_met = tank.months.count(entry => entry.is_met)
+  "{size_text(tank.tank_m3)} can be fed to meet demand in {months_met} of 12 months.\n"
+    + unicode.format_table(schedule_rows(plan, tank), columns)
+}
+
+// All that the report says of one tank, with a blank line after each table.
+fn tank_text(plan: Plan, tank: Schedule, shows_solutions: Bool) -> Text {
+  claim result.starts_with(tank_section(plan, tank))
+  claim if not shows_solutions { result == tank_section(plan, tank) + "\n" }
+
+  var text = tank_section(plan, tank) + "\n"
+  if shows_solutions {
+    text.add(solutions_table(plan, tank.tank_m3, month => tank.conditions_in(month)) + "\n")
+  }
+
+  text
+}
+
+fn recommendation(plan: Plan, tank: Schedule) -> Text {
+  claim states_choice(result, tank.tank_m3)
+
+  "Recommended: {size_text(tank.tank_m3)}, "
+    + "the smallest listed size that can be fed to meet demand in every month.\n"
+    + fragility_warning(plan, month => tank.conditions_in(month))
+}
+
+// Says why a month isn't met.
+fn shortfall(plan: Plan, entry: ScheduledMonth) -> Text {
+  range = entry.range else return "has no feed that will do in {entry.month.title}"
+  "needs {range.feed} kg of dung a day in {entry.month.title}, "
+    + "and has {plan.dung_kg_per_day(entry.month)} kg"
+}
+
+fn refusal(plan: Plan, largest: Schedule) -> Text {
+  claim states_choice(result, none)
+
+  lines = largest.months
+    .filter(entry => not entry.is_met)
+    .map(entry => "The largest, {size_text(largest.tank_m3)}, {shortfall(plan, entry)}.\n")
+  "No tank is recommended, since none of the listed sizes can be fed to meet demand in every month.\n"
+    + lines.join("")
+}
+
+fn conclusion(plan: Plan, schedules: Schedules) -> Text {
+  claim states_choice(result, schedules.recommended()?.tank_m3)
+
+  if schedules.recommended() is some(tank) { return recommendation(plan, tank) }
+  refusal(plan, schedules.tanks.last() else panic("a plan has a tank"))
+}
+
+pub fn write_schedules(plan: Plan, schedules: Schedules, shows_solutions: Bool = false) -> Text {
+  claim result.bytes
+    == schedules.tanks.flat_map(tank => tank_text(plan, tank, shows_solutions).bytes)
+      + "{legend(schedules.slack)}\n\n".bytes
+      + conclusion(plan, schedules).bytes
+
+  var report = ""
+  for tank in schedules.tanks { report.add(tank_text(plan, tank, shows_solutions)) }
+  report.add("{legend(schedules.slack)}\n\n")
+  report.add(conclusion(plan, schedules))
+  report
+}
