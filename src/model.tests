@@ -65,3 +65,33 @@ pub fn model_demand(water: WashWater, month: Int, celsius: F64) -> F64 {
   megajoules = 0.004186 * litres * max(water.hot_c - celsius, 0.0)
   megajoules / (35.8 * water.burner_efficiency)
 }
+
+// Returns Feed, Least and Most. More feed never revives a tank, so this stops once it has failed.
+pub fn model_feed_range(
+  plan: Plan,
+  tank_m3: F64,
+  celsius: F64,
+  demand: F64,
+  slack: Int,
+) -> (Int, Int, Int)? {
+  var good = List<Int>()
+  for kg in 1..=100_000 {
+    month = model_month(plan, tank_m3, celsius, F64(kg))
+    if month.label != "working" { break }
+    if month.gas_m3_per_day >= demand { good.push(kg) }
+  }
+
+  is_good = Set.of(good)
+  feed = try good.first_where(kg => {
+    for near in kg - slack..=kg + slack {
+      if not is_good.has(near) { return false }
+    }
+
+    true
+  })
+
+  var least = feed, most = feed
+  while is_good.has(least - 1) { least -= 1 }
+  while is_good.has(most + 1) { most += 1 }
+  (feed, least, most)
+}

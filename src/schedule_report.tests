@@ -1,0 +1,104 @@
+import ./model { model_demand, model_feed_range, model_figure, model_month }
+import ./samples { random_seasonal_plan }
+import ./schedule { schedule_tanks }
+
+// Drops the padding between a table's columns.
+fn unpadded(line: Str) -> Text { line.words().list().join(" ") }
+
+data ModelSchedule {
+  rows: List<Text> = [],
+  stable_gas: List<Text> = [],
+  fragile: List<Text> = [],
+  shortfalls: List<Text> = [],
+}
+
+fn model_schedule(plan: Plan, tank_m3: F64, slack: Slack) -> ModelSchedule {
+  var year = ModelSchedule {}
+  for i, celsius in plan.temperatures_c {
+    name = Month.all[i].title
+    dung = model_figure(plan.feed.dung_kg_per_day, i)
+    demand = model_demand(plan.wash_water, i, celsius)
+    var feeds = "- - -", fed = dung, verdict = "NO"
+    if model_feed_range(plan, tank_m3, celsius, demand, slack) is some((feed, least, most)) {
+      feeds = "{feed} {least} {most}"
+      if F64(feed) > dung {
+        year.shortfalls.push("needs {feed} kg of dung a day in {name}, and has {dung} kg.")
+      } else {
+        (fed, verdict) = (F64(feed), "yes")
+      }
+    } else {
+      year.shortfalls.push("has no feed that will do in {name}.")
+    }
+
+    month = model_month(plan, tank_m3, celsius, fed)
+    gas = month.gas_m3_per_day.to_fixed(2)
+    year.stable_gas.push("{name} {gas}")
+    if month.is_fragile {
+      year.stable_gas.push("{name} 0.00")
+      year.fragile.push(name)
+      verdict.add(" fragile")
+    }
+
+    year.rows.push(
+      "{name} {celsius.to_fixed(1)} {dung} {feeds} {month.label} {gas} {demand.to_fixed(2)} {verdict}"
+    )
+  }
+
+  year
+}
+
+// Checks every line but the legend's and the unstable solutions, and returns the report.
+fn check_against_model(plan: Plan, slack: Slack) -> Text {
+  report = write_schedules(plan, schedule_tanks(plan, slack), shows_solutions: true)
+  sections = report.split_text("\n\n").map(section => section.lines().map(line => unpadded(line)))
+  sizes = plan.tank_sizes_m3.sorted()
+  years = sizes.map(size => model_schedule(plan, size, slack))
+  expect sections.size == 2 * sizes.size + 2
+  for i, year in years {
+    expect sections[2 * i][0]
+      == "{sizes[i]} m³ can be fed to meet demand in {12 - year.shortfalls.size} of 12 months."
+    expect sections[2 * i][2..] == year.rows
+    stable = sections[2 * i + 1].filter(line => line.ends_with(" stable"))
+    expect stable.map(line => "{line.cut(' ').0} {line.words().list()[5]}") == year.stable_gas
+  }
+
+  ending = sections[sections.size - 1]
+  if years.find_where(year => year.shortfalls.is_empty()) is some(i) {
+    fragile = years[i].fragile.join(", ")
+    expect ending[0].starts_with("Recommended: {sizes[i]} m³,")
+    expect ending[1..].join("\n") == if fragile == "" { "" } else { "It is fragile in {fragile}." }
+  } else {
+    last = sizes.size - 1
+    expect ending[0].starts_with("No tank is recommended,")
+    expect ending[1..] == years[last].shortfalls.map(why => "The largest, {sizes[last]} m³, {why}")
+  }
+
+  report
+}
+
+// The model tries each feed that a tank can take, so these are small tanks, with little to heat.
+fn small_plan(seed: Int) -> Plan {
+  var plan = random_seasonal_plan(seed)
+  plan.tank_sizes_m3 = plan.tank_sizes_m3.map(size => size / 20.0)
+  plan.wash_water.litres_per_day =
+    :by_month(Month.all.map(month => plan.wash_litres_per_day(month) / 20.0))
+  plan
+}
+
+type SmallSlack = Int where 0 <= it <= 40
+
+test "every figure in a schedule agrees with a slow model" (seed: Int, slack: SmallSlack) {
+  _ = check_against_model(small_plan(seed), slack)
+}
+
+test "it agrees on plans that reach every kind of row and conclusion" {
+  set_time_limit(120s)
+  var reports = ""
+  for seed in 0..20 { reports.add(check_against_model(small_plan(seed), seed)) }
+  for words in [
+    " working ", " sour ", " washed out ", "yes  fragile", "NO   fragile", "Recommended",
+    "It is fragile", "has no feed", " needs ",
+  ] {
+    expect reports.contains(words)
+  }
+}
