@@ -18,6 +18,12 @@ pub data Solution {
   methane_m3_per_day: F64,
 }
 
+pub fn can_be_relied_on(solution: Solution) -> Bool {
+  solution.stability == :stable
+    and solution.methane_formers.is_alive()
+    and solution.methane_m3_per_day.is_finite()
+}
+
 // A kilogram of dung takes up a litre.
 fn slurry_litres_per_kg(plan: Plan) -> F64 { 1.0 + plan.feed.water_litres_per_kg }
 
@@ -37,12 +43,29 @@ fn max_growth_at(microbes: Microbes, temperature_c: Celsius) -> F64 {
   microbes.max_growth_per_day * share
 }
 
-fn stage_of(plan: Plan, conditions: Conditions, microbes: Microbes, supply: F64) -> Stage {
+// Each population's fastest growth at one temperature. It's slow to work out, so a search over
+// feeds does that once.
+pub data MaxGrowth { acid_formers: F64, methane_formers: F64 }
+
+pub fn max_growth_of(plan: Plan, temperature_c: Celsius) -> MaxGrowth {
+  MaxGrowth {
+    acid_formers: max_growth_at(plan.acid_formers, temperature_c),
+    methane_formers: max_growth_at(plan.methane_formers, temperature_c),
+  }
+}
+
+fn stage_of(
+  plan: Plan,
+  conditions: Conditions,
+  microbes: Microbes,
+  max_growth: F64,
+  supply: F64,
+) -> Stage {
   Stage {
     flush_rate: slurry_litres_per_day(plan, conditions.dung_kg_per_day) / 1000.0
       / conditions.tank_m3,
     supply,
-    max_growth: max_growth_at(microbes, conditions.temperature_c),
+    max_growth,
     half_saturation: microbes.half_saturation_g_per_l,
     inhibition: none,
     decay: microbes.decay_per_day,
@@ -50,19 +73,33 @@ fn stage_of(plan: Plan, conditions: Conditions, microbes: Microbes, supply: F64)
   }
 }
 
-pub fn acid_stage(plan: Plan, conditions: Conditions) -> Stage {
+fn acid_stage_with(plan: Plan, conditions: Conditions, max_growth: F64) -> Stage {
   supply = plan.feed.degradable_g_per_kg / slurry_litres_per_kg(plan)
-  stage_of(plan, conditions, plan.acid_formers, supply)
+  stage_of(plan, conditions, plan.acid_formers, max_growth, supply)
 }
 
 // The second stage lives on what the first makes, and on the acids that come with the dung.
-pub fn methane_stage(plan: Plan, conditions: Conditions, acid_formers: State) -> Stage {
-  supply = plan.feed.acids_g_per_kg / slurry_litres_per_kg(plan)
-    + acid_stage(plan, conditions).product(acid_formers)
+fn methane_stage_with(plan: Plan, conditions: Conditions, max_growth: F64, made: F64) -> Stage {
+  supply = plan.feed.acids_g_per_kg / slurry_litres_per_kg(plan) + made
   Stage {
-    ..stage_of(plan, conditions, plan.methane_formers, supply),
+    ..stage_of(plan, conditions, plan.methane_formers, max_growth, supply),
     inhibition: plan.acid_inhibition_g_per_l,
   }
+}
+
+pub fn acid_stage(plan: Plan, conditions: Conditions) -> Stage {
+  acid_stage_with(plan, conditions, max_growth_at(plan.acid_formers, conditions.temperature_c))
+}
+
+pub fn methane_stage(plan: Plan, conditions: Conditions, acid_formers: State) -> Stage {
+  max_growth = max_growth_at(plan.methane_formers, conditions.temperature_c)
+  made = acid_stage(plan, conditions).product(acid_formers)
+  methane_stage_with(plan, conditions, max_growth, made)
+}
+
+fn methane_m3_per_day(plan: Plan, conditions: Conditions, made_g_per_l: F64) -> F64 {
+  slurry_litres_per_day(plan, conditions.dung_kg_per_day) * made_g_per_l * methane_litres_per_g
+    / 1000.0
 }
 
 // Nothing in the second stage acts on the first, so the Jacobian of all four balances is block
@@ -154,7 +191,6 @@ pub fn find_solutions(plan: Plan, conditions: Conditions) -> List<Solution> {
 
   var solutions = List<Solution>()
   first = acid_stage(plan, conditions)
-  litres_per_day = slurry_litres_per_day(plan, conditions.dung_kg_per_day)
   for acid_formers in first.steady_states() {
     second = methane_stage(plan, conditions, acid_formers)
     for methane_formers in second.steady_states() {
@@ -166,11 +202,41 @@ pub fn find_solutions(plan: Plan, conditions: Conditions) -> List<Solution> {
           first.stability(acid_formers),
           second.stability(methane_formers),
         ),
-        methane_m3_per_day: litres_per_day * second.product(methane_formers) * methane_litres_per_g
-          / 1000.0,
+        methane_m3_per_day: methane_m3_per_day(plan, conditions, second.product(methane_formers)),
       })
     }
   }
 
   solutions
+}
+
+// Returns the gas of the first solution that can be relied on. It builds no list and stops there,
+// since a schedule may ask this a hundred million times.
+pub inline fn find_stable_gas(plan: Plan, conditions: Conditions, growth: MaxGrowth) -> F64? {
+  claim if identical(growth, max_growth_of(plan, conditions.temperature_c)) {
+    if find_solutions(plan, conditions).first_where(each => can_be_relied_on(each))
+        is some(chosen) {
+      result is some(gas) and identical(gas, chosen.methane_m3_per_day)
+    } else {
+      result is none
+    }
+  }
+
+  first = acid_stage_with(plan, conditions, growth.acid_formers)
+  for possible_acid_formers in first.possible_states() {
+    acid_formers = possible_acid_formers else continue
+    made = first.product(acid_formers)
+    second = methane_stage_with(plan, conditions, growth.methane_formers, made)
+    for possible_methane_formers in second.possible_states() {
+      methane_formers = possible_methane_formers else continue
+      if methane_formers.is_alive()
+          and first.stability(acid_formers) == :stable
+          and second.stability(methane_formers) == :stable {
+        gas = methane_m3_per_day(plan, conditions, second.product(methane_formers))
+        if gas.is_finite() { return gas }
+      }
+    }
+  }
+
+  none
 }

@@ -1,5 +1,5 @@
 // Finds how much dung a day to give a tank in one month, and how far from that it may stray.
-import ./digester { Conditions, is_stable }
+import ./digester { Conditions, find_stable_gas, is_stable, max_growth_of }
 import ./outcome { find_outcome }
 import ./plan { Month, Plan }
 import ./sizing { demand_m3_per_day }
@@ -62,12 +62,13 @@ pub fn find_feed_range(plan: Plan, tank_m3: F64, month: Month, slack: Slack) -> 
   claim is_right_range(plan, tank_m3, month, slack, result)
 
   demand = demand_m3_per_day(plan, month)
+  growth = max_growth_of(plan, plan.temperature(month))
 
   // The run so far is from `least` up to just before `kg`.
   var least = 1, kg = 1
   while kg <= max_feed_kg {
-    is_good = find_outcome(plan, conditions_on(plan, tank_m3, month, kg)) is :working(solution)
-      and solution.methane_m3_per_day >= demand
+    is_good = find_stable_gas(plan, conditions_on(plan, tank_m3, month, kg), growth) is some(gas)
+      and gas >= demand
     if not is_good {
       if kg - least > 2 * slack { break }
       least = kg + 1

@@ -1,6 +1,7 @@
 // Chooses a month's label from its steady solutions.
 import ./digester {
-  Conditions, Solution, find_solutions, has_headroom, is_clear_cut, is_stable, is_within_feed,
+  Conditions, Solution, can_be_relied_on, find_solutions, has_headroom, is_clear_cut, is_stable,
+  is_within_feed,
 }
 import ./plan { Plan }
 
@@ -28,12 +29,6 @@ pub fn Outcome.methane_m3_per_day(self) -> F64 {
   }
 
   if self is :working(solution) { solution.methane_m3_per_day } else { 0.0 }
-}
-
-fn can_be_relied_on(solution: Solution) -> Bool {
-  solution.stability == :stable
-    and solution.methane_formers.is_alive()
-    and solution.methane_m3_per_day.is_finite()
 }
 
 fn classify(solutions: [Solution]) -> Outcome {

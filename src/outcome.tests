@@ -1,4 +1,4 @@
-import ./digester { acid_stage }
+import ./digester { find_stable_gas, max_growth_of }
 import ./plan { Celsius, Microbes }
 import ./samples { TippingTank, Variation, village }
 
@@ -50,6 +50,26 @@ test "any tank is unsolved at its tipping point, and solved on both sides" (tank
   })
 
   expect labels == ["working", "unsolved", "washed out"]
+}
+
+fn check_stable_gas(plan: Plan) {
+  conditions = Conditions {
+    tank_m3: plan.tank_sizes_m3[0],
+    dung_kg_per_day: plan.dung_kg_per_day(:january) * each(0.5, 0.9999, 1.0),
+    temperature_c: plan.temperatures_c[0],
+  }
+
+  outcome = find_outcome(plan, conditions)
+  gas = find_stable_gas(plan, conditions, max_growth_of(plan, conditions.temperature_c))
+  expect gas == if outcome is :working(solution) { some(solution.methane_m3_per_day) } else { none }
+}
+
+test "the quick way to a tank's gas agrees with its outcome" (
+  variation: Variation,
+  tipping: TippingTank,
+  absurd: Plan,
+) {
+  check_stable_gas(each(variation.plan(), tipping.plan(), absurd))
 }
 
 test "a balance that overflows is unsolved" {

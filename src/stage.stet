@@ -44,16 +44,16 @@ fn Stage.spare_growth(self, food: F64) -> F64 { @growth(food) / @loss_rate() - 1
 fn Stage.peak_food(self) -> F64? { @half_saturation.sqrt() * (try @inhibition).sqrt() }
 
 // Returns the food levels at which growth just makes up for losses, lowest first.
-fn Stage.break_even_levels(self) -> List<F64> {
+inline fn Stage.break_even_levels(self) -> [F64?; 2] {
   // Rounding mustn't decide whether there are two levels or none, so a near miss counts as one.
-  if @peak_food() is some(peak) and @spare_growth(peak).abs() <= tolerance { return [peak] }
-  if @max_growth <= @loss_rate() { return [] }
+  if @peak_food() is some(peak) and @spare_growth(peak).abs() <= tolerance { return [peak, none] }
+  if @max_growth <= @loss_rate() { return [none, none] }
 
   // The levels are the roots of food² / inhibition - surplus * food + half_saturation.
   surplus = (@max_growth - @loss_rate()) / @loss_rate()
-  inhibition = @inhibition else return [@half_saturation / surplus]
+  inhibition = @inhibition else return [@half_saturation / surplus, none]
   least_surplus = 2.0 * @half_saturation.sqrt() / inhibition.sqrt()
-  if surplus < least_surplus { return [] }
+  if surplus < least_surplus { return [none, none] }
 
   // This form of the quadratic formula keeps the small root's digits.
   half_sum = (surplus + (surplus - least_surplus).sqrt() * (surplus + least_surplus).sqrt()) / 2.0
@@ -70,7 +70,20 @@ pub fn Stage.supports_life(self) -> Bool { @spare_growth(@best_food()) > toleran
 
 // Growth can match the losses, or comes too close to call.
 pub fn Stage.may_support_life(self) -> Bool {
-  @break_even_levels().any(food => food < @supply) or @spare_growth(@best_food()).abs() <= tolerance
+  @break_even_levels().any(level => level is some(food) and food < @supply)
+    or @spare_growth(@best_food()).abs() <= tolerance
+}
+
+fn Stage.living_state(self, level: F64?) -> State? {
+  food = try level
+  if food >= @supply { return none }
+  State { food, cells: @cell_yield * (@supply - food) * (@flush_rate / @loss_rate()) }
+}
+
+// This is `steady_states` without the cost of a list. A state that doesn't exist is none.
+pub inline fn Stage.possible_states(self) -> [State?; 3] {
+  [low, high] = @break_even_levels()
+  [@living_state(low), @living_state(high), State { food: @supply, cells: 0.0 }]
 }
 
 // Returns every steady state: the living ones, largest population first, and then the empty tank.
@@ -78,14 +91,7 @@ pub fn Stage.steady_states(self) -> List<State> {
   claim result.last() is some(empty) and identical(empty.food, @supply) and empty.cells == 0.0
   claim every state in result { not (state.food > @supply) }
 
-  var states = List<State>()
-  for food in @break_even_levels() {
-    if food >= @supply { continue }
-    cells = @cell_yield * (@supply - food) * (@flush_rate / @loss_rate())
-    states.push(State { food, cells })
-  }
-
-  states + [State { food: @supply, cells: 0.0 }]
+  @possible_states().filter_map(state => state)
 }
 
 // What the microbes make from a litre of feed: the food that they eat, less what becomes cells.
@@ -102,7 +108,7 @@ pub fn Stage.product(self, state: State) -> F64 {
 }
 
 // Puts a state back into the two balances. This is false if the arithmetic has overflowed.
-pub fn Stage.is_balanced(self, state: State) -> Bool {
+pub inline fn Stage.is_balanced(self, state: State) -> Bool {
   claim result == @is_steady(state)
 
   if not (@flush_rate > 0.0 and state.food >= 0.0 and state.cells >= 0.0) { return false }
@@ -193,7 +199,7 @@ pub spec fn Stage.is_clear_cut(self, state: State) -> Bool {
 pub type Stability = stable | unstable | undecided
 
 // Says whether a small disturbance dies away, by the eigenvalues of the balances' Jacobian.
-pub fn Stage.stability(self, state: State) -> Stability {
+pub inline fn Stage.stability(self, state: State) -> Stability {
   claim if result != :undecided { @is_steady(state) }
   claim if result == :stable { @recovers(state) }
   claim if result == :stable and state.cells > 0.0 { @headroom() > 1e-9 }
