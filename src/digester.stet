@@ -31,6 +31,10 @@ pub fn slurry_litres_per_day(plan: Plan, dung_kg_per_day: F64) -> F64 {
   dung_kg_per_day * slurry_litres_per_kg(plan)
 }
 
+fn flush_rate(plan: Plan, conditions: Conditions) -> F64 {
+  slurry_litres_per_day(plan, conditions.dung_kg_per_day) / 1000.0 / conditions.tank_m3
+}
+
 fn max_growth_at(microbes: Microbes, temperature_c: Celsius) -> F64 {
   share = if temperature_c <= microbes.best_c {
     microbes.theta.pow(temperature_c - microbes.best_c)
@@ -62,8 +66,7 @@ fn stage_of(
   supply: F64,
 ) -> Stage {
   Stage {
-    flush_rate: slurry_litres_per_day(plan, conditions.dung_kg_per_day) / 1000.0
-      / conditions.tank_m3,
+    flush_rate: flush_rate(plan, conditions),
     supply,
     max_growth,
     half_saturation: microbes.half_saturation_g_per_l,
@@ -239,4 +242,9 @@ pub inline fn find_stable_gas(plan: Plan, conditions: Conditions, growth: MaxGro
   }
 
   none
+}
+
+// The methane formers are lost faster than any amount of food would let them grow.
+pub fn outpaces_methane_formers(plan: Plan, conditions: Conditions, growth: MaxGrowth) -> Bool {
+  flush_rate(plan, conditions) + plan.methane_formers.decay_per_day > growth.methane_formers
 }

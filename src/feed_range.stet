@@ -1,5 +1,7 @@
 // Finds how much dung a day to give a tank in one month, and how far from that it may stray.
-import ./digester { Conditions, find_stable_gas, is_stable, max_growth_of }
+import ./digester {
+  Conditions, find_stable_gas, is_stable, max_growth_of, outpaces_methane_formers,
+}
 import ./outcome { find_outcome }
 import ./plan { Month, Plan }
 import ./sizing { demand_m3_per_day }
@@ -57,7 +59,7 @@ pub spec fn is_right_range(
 
 // Returns the smallest feed that may be off by `slack`, with the run of good feeds that holds it.
 // Halving wouldn't find it: gas can fall and rise again, and a tipping point can break a run at a
-// single feed. So each feed is tried in turn.
+// single feed. So each feed is tried in turn, until the tank is flushed too fast for any more.
 pub fn find_feed_range(plan: Plan, tank_m3: F64, month: Month, slack: Slack) -> FeedRange? {
   claim is_right_range(plan, tank_m3, month, slack, result)
 
@@ -67,8 +69,9 @@ pub fn find_feed_range(plan: Plan, tank_m3: F64, month: Month, slack: Slack) -> 
   // The run so far is from `least` up to just before `kg`.
   var least = 1, kg = 1
   while kg <= max_feed_kg {
-    is_good = find_stable_gas(plan, conditions_on(plan, tank_m3, month, kg), growth) is some(gas)
-      and gas >= demand
+    conditions = conditions_on(plan, tank_m3, month, kg)
+    if outpaces_methane_formers(plan, conditions, growth) { break }
+    is_good = find_stable_gas(plan, conditions, growth) is some(gas) and gas >= demand
     if not is_good {
       if kg - least > 2 * slack { break }
       least = kg + 1

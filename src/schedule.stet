@@ -1,4 +1,5 @@
 // Gives each tank a feed for each month, and picks the smallest that has the dung for all of them.
+import parallel
 import ./digester { Conditions, is_stable, methane_in_slurry }
 import ./feed_range {
   FeedRange, Slack, are_good_feeds, conditions_on, find_feed_range, is_right_range,
@@ -107,5 +108,6 @@ pub fn schedule_tanks(plan: Plan, slack: Slack) -> Schedules {
     }
   }
 
-  Schedules { slack, tanks: distinct_sizes(plan).map(size => schedule_tank(plan, size, slack)) }
+  tanks = parallel.map(distinct_sizes(plan), size => schedule_tank(plan, size, slack))
+  Schedules { slack, tanks }
 }
