@@ -1,9 +1,9 @@
 // The two stages together. Acid formers turn dung into acids, and methane formers turn those into
 // methane. Whatever COD a population eats and doesn't keep as cells, it passes on.
 import ./plan { Celsius, Feed, Microbes, Plan }
-import ./stage { Stability, Stage, State }
+import ./stage { Stability, Stage, State, life_keeps_up }
 
-part proofs/digester
+part proofs/digester, proofs/stable_gas
 
 // At 0 °C and one atmosphere.
 const methane_litres_per_g = 0.35
@@ -184,6 +184,14 @@ pub fn find_solutions(plan: Plan, conditions: Conditions) -> List<Solution> {
     }
   }
 
+  // They're in the order of those states, and there are no others.
+  claim identical(
+    result,
+    acid_stage(plan, conditions)
+      .steady_states()
+      .flat_map(acid => solutions_with(plan, conditions, acid)),
+  )
+
   claim every solution in result {
     if solution.stability == :stable
         and conditions.dung_kg_per_day >= 0.0
@@ -225,6 +233,7 @@ pub inline fn find_stable_gas(plan: Plan, conditions: Conditions, growth: MaxGro
     }
   }
 
+  proof first_reliable_solution(plan, conditions)
   first = acid_stage_with(plan, conditions, growth.acid_formers)
   for possible_acid_formers in first.possible_states() {
     acid_formers = possible_acid_formers else continue

@@ -1,10 +1,13 @@
 // Finds how much dung a day to give a tank in one month, and how far from that it may stray.
 import ./digester {
-  Conditions, find_stable_gas, is_stable, max_growth_of, outpaces_methane_formers,
+  Conditions, find_stable_gas, is_stable, more_dung_never_works, max_growth_of,
+  outpaces_methane_formers,
 }
 import ./outcome { find_outcome }
 import ./plan { Month, Plan }
 import ./sizing { demand_m3_per_day }
+
+part proofs/feed_range
 
 const max_feed_kg = 100_000
 
@@ -69,16 +72,28 @@ pub fn find_feed_range(plan: Plan, tank_m3: F64, month: Month, slack: Slack) -> 
   // The run so far is from `least` up to just before `kg`.
   var least = 1, kg = 1
   while kg <= max_feed_kg {
+    invariant 1 <= least <= kg <= max_feed_kg + 1
+    invariant are_good_feeds(plan, tank_m3, month, least, kg - 1)
+    invariant not is_good_feed(plan, tank_m3, month, least - 1)
+    invariant no_feed_below(plan, tank_m3, month, slack, least + slack)
+
     conditions = conditions_on(plan, tank_m3, month, kg)
-    if outpaces_methane_formers(plan, conditions, growth) { break }
+    if outpaces_methane_formers(plan, conditions, growth) {
+      proof no_more_good_feeds(plan, tank_m3, month, kg)
+      break
+    }
+
     is_good = find_stable_gas(plan, conditions, growth) is some(gas) and gas >= demand
+    proof stable_gas_decides(plan, tank_m3, month, kg)
     if not is_good {
       if kg - least > 2 * slack { break }
+      proof short_run_has_no_feed(plan, tank_m3, month, slack, least, kg)
       least = kg + 1
     }
 
     kg += 1
   }
 
+  proof short_run_has_no_feed(plan, tank_m3, month, slack, least, kg)
   if kg - least > 2 * slack { FeedRange { feed: least + slack, least, most: kg - 1 } } else { none }
 }

@@ -88,7 +88,10 @@ pub fn Plan.wash_litres_per_day(self, month: Month) -> Positive {
 }
 
 pub fn distinct_sizes(plan: Plan) -> List<F64> {
-  claim every i in 1..result.size { result[i - 1] < result[i] }
+  claim every i in 0..result.size {
+    every j in 0..i { result[j] < result[i] }
+  }
+
   claim every size in plan.tank_sizes_m3 { result.has(size) }
   claim every size in result { plan.tank_sizes_m3.has(size) }
 

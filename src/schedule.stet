@@ -1,6 +1,6 @@
 // Gives each tank a feed for each month, and picks the smallest that has the dung for all of them.
 import parallel
-import ./digester { Conditions, is_stable, methane_in_slurry }
+import ./digester { Conditions, is_stable, methane_in_slurry, more_dung_holds_more }
 import ./feed_range {
   FeedRange, Slack, are_good_feeds, conditions_on, find_feed_range, is_right_range,
 }
@@ -51,12 +51,14 @@ pub fn schedule_month(plan: Plan, tank_m3: F64, month: Month, slack: Slack) -> S
 
   // No month is promised more methane than its own dung holds.
   claim if result.outcome is :working(solution) {
-    0.0 <= solution.methane_m3_per_day <= methane_in_slurry(plan.feed, plan.dung_kg_per_day(month))
+    gas = solution.methane_m3_per_day
+    gas == 0.0 or 0.0 < gas <= methane_in_slurry(plan.feed, plan.dung_kg_per_day(month))
   }
 
   range = find_feed_range(plan, tank_m3, month, slack)
   (is_met, conditions) = if range is some(found)
       and F64(found.feed) <= plan.dung_kg_per_day(month) {
+    proof more_dung_holds_more(plan.feed, F64(found.feed), plan.dung_kg_per_day(month))
     (true, conditions_on(plan, tank_m3, month, found.feed))
   } else {
     (false, conditions_in(plan, tank_m3, month))
@@ -81,7 +83,9 @@ pub fn schedule_tank(plan: Plan, tank_m3: F64, slack: Slack) -> Schedule {
     identical(result.months[Int(month)], schedule_month(plan, tank_m3, month, slack))
   }
 
-  Schedule { tank_m3, months: Month.all.map(month => schedule_month(plan, tank_m3, month, slack)) }
+  var months = List<ScheduledMonth>()
+  for month in Month.all { months.push(schedule_month(plan, tank_m3, month, slack)) }
+  Schedule { tank_m3, months }
 }
 
 pub data Schedules {
@@ -108,6 +112,16 @@ pub fn schedule_tanks(plan: Plan, slack: Slack) -> Schedules {
     }
   }
 
-  tanks = parallel.map(distinct_sizes(plan), size => schedule_tank(plan, size, slack))
+  sizes = distinct_sizes(plan)
+  tanks = parallel.map(sizes, size => schedule_tank(plan, size, slack))
+  prove every i in 0..sizes.size {
+    identical(tanks[i].tank_m3, sizes[i])
+      and tanks[i].is_met_all_year() == can_be_fed_all_year(plan, sizes[i], slack)
+  }
+
+  prove every size in plan.tank_sizes_m3 {
+    any i in 0..sizes.size { identical(sizes[i], size) }
+  }
+
   Schedules { slack, tanks }
 }

@@ -86,10 +86,17 @@ pub inline fn Stage.possible_states(self) -> [State?; 3] {
   [@living_state(low), @living_state(high), State { food: @supply, cells: 0.0 }]
 }
 
+spec fn listed(state: State?) -> [State] {
+  if state is some(found) { [found] } else { [] }
+}
+
 // Returns every steady state: the living ones, largest population first, and then the empty tank.
 pub fn Stage.steady_states(self) -> List<State> {
   claim result.last() is some(empty) and identical(empty.food, @supply) and empty.cells == 0.0
   claim every state in result { not (state.food > @supply) }
+
+  spec possible = @possible_states()
+  claim identical(result, listed(possible[0]) + listed(possible[1]) + listed(possible[2]))
 
   @possible_states().filter_map(state => state)
 }

@@ -146,3 +146,19 @@ proof fn empty_is_decided(growth: F64, response: F64, outflow: F64) {
     are_eigenvalues_below(tolerance, first, second, coupling) == false
   }
 }
+
+// No food level gives more than the fastest growth, so that has to beat the losses too.
+pub proof fn life_keeps_up(stage: Stage, state: State) {
+  claim if stage.is_steady(state) and stage.headroom() > 1e-9 {
+    stage.flush_rate + stage.decay <= stage.max_growth
+  }
+
+  if stage.is_steady(state) and stage.headroom() > 1e-9 {
+    spec food = stage.best_food()
+    prove food >= 0.0
+    prove stage.half_saturation + food + stage.crowding(food) >= food
+    prove stage.model_growth(food) / (stage.flush_rate + stage.decay) > 1.0
+    share_of(stage.model_growth(food), stage.flush_rate + stage.decay)
+    prove 0.0 <= food / (stage.half_saturation + food + stage.crowding(food)) <= 1.0
+  }
+}
