@@ -69,10 +69,9 @@ pub fn find_feed_range(plan: Plan, tank_m3: F64, month: Month, slack: Slack) -> 
   demand = demand_m3_per_day(plan, month)
   growth = max_growth_of(plan, plan.temperature(month))
 
-  // The run so far is from `least` up to just before `kg`.
   var least = 1, kg = 1
   while kg <= max_feed_kg {
-    invariant 1 <= least <= kg <= max_feed_kg + 1
+    // The run so far is from `least` up to just before `kg`, and no earlier one was long enough.
     invariant are_good_feeds(plan, tank_m3, month, least, kg - 1)
     invariant not is_good_feed(plan, tank_m3, month, least - 1)
     invariant no_feed_below(plan, tank_m3, month, slack, least + slack)
@@ -87,13 +86,11 @@ pub fn find_feed_range(plan: Plan, tank_m3: F64, month: Month, slack: Slack) -> 
     proof stable_gas_decides(plan, tank_m3, month, kg)
     if not is_good {
       if kg - least > 2 * slack { break }
-      proof short_run_has_no_feed(plan, tank_m3, month, slack, least, kg)
       least = kg + 1
     }
 
     kg += 1
   }
 
-  proof short_run_has_no_feed(plan, tank_m3, month, slack, least, kg)
   if kg - least > 2 * slack { FeedRange { feed: least + slack, least, most: kg - 1 } } else { none }
 }

@@ -44,6 +44,13 @@ fn classify(solutions: [Solution]) -> Outcome {
     }
   }
 
+  // A tank that's written off has a stable solution, with acid formers just if it's sour.
+  claim if result is :sour | :washed_out {
+    any solution in solutions {
+      solution.stability == :stable and solution.acid_formers.is_alive() == (result is :sour)
+    }
+  }
+
   if solutions.first_where(solution => can_be_relied_on(solution)) is some(solution) {
     return :working(solution)
   }

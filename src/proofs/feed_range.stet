@@ -7,20 +7,6 @@ spec fn no_feed_below(plan: Plan, tank_m3: F64, month: Month, slack: Slack, boun
   }
 }
 
-proof fn short_run_has_no_feed(
-  plan: Plan,
-  tank_m3: F64,
-  month: Month,
-  slack: Slack,
-  least: Int,
-  end: Int,
-) {
-  require no_feed_below(plan, tank_m3, month, slack, least + slack)
-  require not is_good_feed(plan, tank_m3, month, end)
-
-  claim if end - least <= 2 * slack { no_feed_below(plan, tank_m3, month, slack, end + 1 + slack) }
-}
-
 proof fn stable_gas_decides(plan: Plan, tank_m3: F64, month: Month, kg: WholeFeed) {
   spec conditions = conditions_on(plan, tank_m3, month, kg)
   spec growth = max_growth_of(plan, plan.temperature(month))

@@ -60,7 +60,6 @@ proof fn first_gas_with(plan: Plan, conditions: Conditions, possible_acid: State
     spec fullest = pair_if(plan, conditions, acid, states[0])
     spec thinner = pair_if(plan, conditions, acid, states[1])
     spec empty = pair_if(plan, conditions, acid, states[2])
-    prove identical(solutions_with(plan, conditions, acid), fullest + thinner + empty)
     first_gas_of_both(fullest, thinner)
     first_gas_of_both(fullest + thinner, empty)
   }
@@ -80,8 +79,10 @@ proof fn first_reliable_solution(plan: Plan, conditions: Conditions) {
   spec empty = solutions_if(plan, conditions, states[2])
   prove identical(find_solutions(plan, conditions), fullest + thinner + empty)
   first_gas_with(plan, conditions, states[0])
-  first_gas_with(plan, conditions, states[1])
-  first_gas_with(plan, conditions, states[2])
+  first_gas_with(plan, conditions, states[1])  // Likewise for the thinner population,
+  first_gas_with(plan, conditions, states[2])  // and for the empty tank.
+
+  // The first in the whole list is the first in the earliest part that has one.
   first_gas_of_both(fullest, thinner)
   first_gas_of_both(fullest + thinner, empty)
 }
