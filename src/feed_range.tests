@@ -1,4 +1,4 @@
-import ./samples { two_humped_village, village }
+import ./samples { TippingTank, two_humped_village, village }
 
 // Returns Feed, Least and Most.
 fn in_january(plan: Plan, tank_m3: F64, slack: Slack) -> (Int, Int, Int)? {
@@ -34,6 +34,13 @@ test "one unsolved feed breaks a run" {
   expect find_outcome(plan, conditions_on(plan, 10.0, :january, 275)) == :unsolved
   expect in_january(plan, 10.0, 136) == (137, 1, 274)
   expect in_january(plan, 10.0, 137) == (413, 276, 1866)
+}
+
+test "however a tank tips, its run ends just below the feed that tips it" (tank: TippingTank) {
+  var plan = tank.plan()
+  plan.wash_water.hot_c = 35.0
+  (feed, least, most) = in_january(plan, 10.0, 9) else panic("it tips on 20 kg or more")
+  expect (feed, least, F64(most + 1)) == (10, 1, plan.dung_kg_per_day(:january))
 }
 
 test "no feed below 1 kg or above 100,000 is good" {

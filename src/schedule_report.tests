@@ -1,5 +1,6 @@
 import ./model { model_demand, model_feed_range, model_figure, model_month }
-import ./samples { random_seasonal_plan }
+import ./plan { Positive }
+import ./samples { random_seasonal_plan, village }
 import ./schedule { schedule_tanks }
 
 // Drops the padding between a table's columns.
@@ -101,4 +102,50 @@ test "it agrees on plans that reach every kind of row and conclusion" {
   ] {
     expect reports.contains(words)
   }
+}
+
+// Reads the one table as the adviser would, and checks the rules in NOTES.md against it.
+fn check_printed_rules(plan: Plan, slack: Slack) {
+  report = write_schedules(plan, schedule_tanks(plan, slack))
+  rows = report.replace("washed out", "washed_out")
+    .lines()[2..14]
+    .map(line => line.words().map(word => "{word}"))
+  for month in Month.all {
+    row = rows[Int(month)]
+    [_, _, some(kg), feed, least, most, _, gas, demand, ..] =
+      row.map(cell => cell.to_float()) else panic("the row lacks a figure")
+    most_gas = kg * (plan.feed.degradable_g_per_kg + plan.feed.acids_g_per_kg) * 0.00035
+    expect row[0] == month.title and kg == plan.dung_kg_per_day(month) and not row.has("NaN")
+    expect row[6] == "working" or (row[6] is "sour" | "washed_out" | "unsolved" and gas == 0.0)
+    expect gas is some(m3) and 0.0 <= m3 <= most_gas * 1.000000000001 + 0.005
+    expect (row[9] == "yes") == (feed is some(needed) and needed <= kg)
+    if row[9] == "yes" {
+      expect row[6] == "working" and (gas, demand) is (some(made), some(burnt)) and made >= burnt
+    }
+
+    if feed is some(middle) {
+      expect least == middle - F64(slack) and most is some(high) and high >= middle + F64(slack)
+    }
+  }
+
+  expect report.contains("Recommended") == rows.all(row => row[9] == "yes")
+}
+
+test "a schedule keeps the rules for any figures that a plan may hold" (
+  plan: Plan,
+  slack: SmallSlack,
+) {
+  set_time_limit(120s)
+  check_printed_rules(Plan { ..plan, tank_sizes_m3: [plan.tank_sizes_m3[0]] }, slack)
+}
+
+test "it keeps them for any monthly figures" (
+  dung: [Positive; 12],
+  litres: [Positive; 12],
+  slack: SmallSlack,
+) {
+  var plan = Plan { ..village(), tank_sizes_m3: [10.0] }
+  plan.feed.dung_kg_per_day = :by_month(copy dung[..])
+  plan.wash_water.litres_per_day = :by_month(copy litres[..])
+  check_printed_rules(plan, slack)
 }
