@@ -1,10 +1,15 @@
 # Notes
 
 ## Open questions about the spec
-None.
+- **Should `gas_factor` be able to promise more methane than the dung holds?** The ticket says that
+  a month's gas is the model's times the factor, but that can break rule 6, which the ticket doesn't
+  name. The example's 200 kg hold 5.88 m³, and a factor of 2 would promise up to 9.55. So on just
+  those inputs the rule is kept, and gas stops at what the day's feed holds. The reports don't mark
+  such a month, since the ticket gives them only one new line. Should they?
 
 ## Rules that must always hold
-Rules 1 to 4 and 6 hold of a schedule too, where a tank is adequate if it's met in every month.
+Rules 1 to 4, 6 and 9 to 11 hold of a schedule too, where a tank is adequate if it's met in every
+month.
 
 1. Each of the twelve months is labeled exactly once as working, sour, washed out or unsolved.
 2. Gas from an unstable solution never counts toward demand.
@@ -12,10 +17,14 @@ Rules 1 to 4 and 6 hold of a schedule too, where a tank is adequate if it's met 
 4. The recommended tank is the smallest adequate one, and if any is adequate, one is recommended.
 5. The tank works just below the feed rate that is said to sour it, and just above it is sour, or
    washed out where the report says so.
-6. No month is promised more methane than its own dung holds.
+6. No month is promised more methane than its own dung holds, whatever the gas factor.
 7. In a schedule, the tank works and meets demand on every whole feed from Least to Most, and Feed
    is at least SLACK from both.
 8. No smaller Feed would do, and a month is left without one only if there's none.
+9. A month's printed gas is the same gas that's compared with its demand, apart from rounding.
+10. On a given feed, the gas factor never changes a month's label, whether it's fragile, or its
+    souring feed.
+11. A plan with no gas factor, or a factor of 1, gets the model's own gas, and no line about it.
 
 ## Other rules
 - A month's one temperature is that of both the slurry and the cold water. The tank is unheated, so
@@ -29,11 +38,15 @@ Rules 1 to 4 and 6 hold of a schedule too, where a tank is adequate if it's met 
   or "never works" where exact arithmetic would allow a vanishingly small feed.
 - A month meets demand only if it's working, even if its water is already hot enough. Gas that
   exactly equals demand meets it, and the comparison is made before rounding for print.
+- In a schedule, corrected gas is limited by the feed that's being tried, and not by all of the
+  month's dung. Dung that isn't fed makes no gas, and Feed doesn't depend on how much there is.
+- A `gas_factor` of `null` is a bad plan, and isn't taken as left out.
 - Gas isn't stored from one month to the next. February has 28 days.
 - A kilogram of dung takes up a litre, and a tank's size is the volume of its slurry.
 - Heating takes 4.186 kJ a litre for each degree, and methane gives 35.8 MJ a cubic metre.
 - Temperature changes growth alone, and not decay or the other constants.
-- Temperatures are from 0 to 100 °C. Other figures have no upper limit, apart from shares.
+- Temperatures are from 0 to 100 °C. Other figures have no upper limit, apart from shares and the
+  gas factor.
 - A tank is sour whenever acid formers live without methane formers, even if heat or too little acid
   is what killed those. It is working if methane formers live on the dung's own acids alone.
 - A tank within about a billionth of a tipping point is unsolved. So is its souring feed, if the
