@@ -7,6 +7,7 @@ pub type Celsius = F64 where 0.0 <= it <= 100.0, "must be from 0 to 100, where w
 pub type Efficiency = F64 where 0.0 < it <= 1.0, "must be above 0 and at most 1"
 pub type CellYield = F64 where 0.0 < it < 1.0, "must be above 0 and below 1"
 pub type Theta = F64 where it >= 1.0 and it.is_finite(), "must be at least 1"
+pub type GasFactor = F64 where 0.0 < it <= 2.0, "must be above 0 and at most 2"
 pub type Temperatures = List<Celsius> where it.size == 12, "must list 12 months"
 pub type TwelveFigures = List<Positive> where it.size == 12, "must list 12 months"
 pub type TankSizes = List<Positive> where it.size > 0, "must list at least one size"
@@ -68,10 +69,11 @@ pub data Plan is Json {
   acid_formers: Microbes,
   methane_formers: Microbes,
   acid_inhibition_g_per_l: Positive,
+  gas_factor: GasFactor = 1.0,  // What a nearby digester gives, as a multiple of the model's gas.
 }
 
 // Reads JSON that may have comments. A misspelled or missing figure is an error, since a default
-// would be a guess that the adviser never sees.
+// would be a guess that the adviser never sees. Only the gas factor may be left out.
 pub fn parse_plan(source: [u8]) -> Plan {
   document = json.parse_with(source, json.Options { allow_comments: true })
   document.root().decode_strict<Plan>(accepts_non_finite: false)

@@ -1,4 +1,4 @@
-import ./samples { village_json, village_json_with }
+import ./samples { village_json, village_json_with, with_gas_factor }
 
 test "the example is read, with January first" {
   plan = parse_plan(village_json())
@@ -9,11 +9,13 @@ test "the example is read, with January first" {
 
 expect Month.all.sum(month => month.days) == 365
 
-// Returns the message for the example with one piece of its text replaced.
-fn refusal(before: Str, after: Str) -> Text {
-  _ = parse_plan(village_json().replace(before, after)) catch e { return e.public_message() }
+fn refusal_of(source: Str) -> Text {
+  _ = parse_plan(source) catch e { return e.public_message() }
   "accepted"
 }
+
+// Returns the message for the example with one piece of its text replaced.
+fn refusal(before: Str, after: Str) -> Text { refusal_of(village_json().replace(before, after)) }
 
 test "a figure that's out of range is refused by name" {
   expect refusal(": 200", ": 0") == `"feed.dung_kg_per_day": must be above 0`
@@ -67,5 +69,22 @@ test "any other list is refused by the figure's name" {
 
   for last in ["1e999", `"Infinity"`, `"1"`, "null", "[1]"] {
     expect refusal(usual, ": [{eleven}, {last}]").starts_with("\"{name}[11]\"")
+  }
+}
+
+test "a gas factor is read, and is 1 if it's left out" {
+  expect parse_plan(village_json()) == parse_plan(with_gas_factor(village_json(), "1"))
+  (text, factor) = each(("5e-324", 5e-324), ("0.85", 0.85), ("1", 1.0), ("2", 2.0))
+  expect parse_plan(with_gas_factor(village_json(), text)).gas_factor == factor
+}
+
+test "any other gas factor is refused by name" {
+  for factor in ["0", "-0", "1e-999", "-1", "2.01", "2.0000000000000004"] {
+    expect refusal_of(with_gas_factor(village_json(), factor))
+      == `"gas_factor": must be above 0 and at most 2`
+  }
+
+  for factor in ["1e999", `"NaN"`, `"1"`, `""`, "null", "true", "[1]", "[1{", 1".repeat(11)}]"] {
+    expect refusal_of(with_gas_factor(village_json(), factor)).starts_with(`"gas_factor"`)
   }
 }

@@ -14,6 +14,11 @@ pub fn village_json_with(dung: Str = "200", litres: Str = "300", sizes: Str = "[
     .replace("[2, 6, 8, 10, 14]", sizes)
 }
 
+// Adds this JSON to a plan's, as its gas factor.
+pub fn with_gas_factor(source: Str, factor: Str) -> Text {
+  source.replace(`"acid_inhibition`, `"gas_factor": ` + factor + `, "acid_inhibition`)
+}
+
 pub fn village() -> Plan {
   parse_plan(village_bytes) catch e { panic("the example is invalid: {e}") }
 }
