@@ -105,6 +105,13 @@ fn methane_m3_per_day(plan: Plan, conditions: Conditions, made_g_per_l: F64) -> 
     / 1000.0
 }
 
+// All the methane that the day's feed holds.
+pub fn most_methane_m3_per_day(plan: Plan, conditions: Conditions) -> F64 {
+  acids = plan.feed.acids_g_per_kg / slurry_litres_per_kg(plan)
+  degradable = plan.feed.degradable_g_per_kg / slurry_litres_per_kg(plan)
+  methane_m3_per_day(plan, conditions, acids + degradable)
+}
+
 // Nothing in the second stage acts on the first, so the Jacobian of all four balances is block
 // triangular, and its eigenvalues are just those of the two stages.
 table joint_stability(first: Stability, second: Stability) -> Stability {

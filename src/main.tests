@@ -204,7 +204,7 @@ fn check_printed_rules(plan: Plan) {
 }
 
 test "the printed report keeps the rules" (variation: Variation) {
-  check_printed_rules(variation.plan())
+  check_printed_rules(Plan { ..variation.plan(), gas_factor: each(0.85, 1.0, 2.0) })
 }
 
 test "it keeps them for any figures that a plan may hold" (plan: Plan) { check_printed_rules(plan) }
@@ -234,7 +234,7 @@ test "it keeps them when one figure is absurdly large or small" {
   figure = each("5e-324", "1e-300", "1e-15", "1e15", "1e300", "1.7e308")
   source = with_sizes("[5e-324, 10, 1.7e308]")
     .replace(`"` + name + `": ` + usual, `"` + name + `": ` + figure)
-  check_printed_rules(parse_plan(source))
+  check_printed_rules(Plan { ..parse_plan(source), gas_factor: each(5e-324, 1.0, 2.0) })
 }
 
 test "it keeps them when a share or a temperature law is at the end of its range" {

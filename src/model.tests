@@ -2,7 +2,12 @@
 // finds where growth meets the losses by halving, where the solver uses the quadratic formula.
 import ./plan { Microbes, Plan, Seasonal, WashWater }
 
-pub data ModelMonth { label: Text, gas_m3_per_day: F64 = 0.0, is_fragile: Bool = false }
+pub data ModelMonth {
+  label: Text,
+  gas_m3_per_day: F64 = 0.0,
+  uncorrected_m3_per_day: F64 = 0.0,
+  is_fragile: Bool = false,
+}
 
 data Population { fastest: F64, half: F64, inhibition: F64, loss: F64 }
 
@@ -45,9 +50,12 @@ pub fn model_month(plan: Plan, tank_m3: F64, celsius: F64, dung_kg_per_day: F64)
   eaten = methane_formers.eats(acids)
     else return ModelMonth { label: if digested is none { "washed out" } else { "sour" } }
 
+  gas = 0.00035 * litres * eaten * (1.0 - plan.methane_formers.cell_yield)
+  in_dung = 0.00035 * dung_kg_per_day * (plan.feed.degradable_g_per_kg + plan.feed.acids_g_per_kg)
   ModelMonth {
     label: "working",
-    gas_m3_per_day: 0.00035 * litres * eaten * (1.0 - plan.methane_formers.cell_yield),
+    gas_m3_per_day: min(gas * plan.gas_factor, in_dung),
+    uncorrected_m3_per_day: gas,
     is_fragile: not methane_formers.gains_on(acids),
   }
 }

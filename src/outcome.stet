@@ -20,7 +20,7 @@ pub fn Outcome.label(self) -> Str {
   }
 }
 
-// The gas that counts toward demand.
+// The model's gas, which counts toward demand once it's corrected.
 pub fn Outcome.methane_m3_per_day(self) -> F64 {
   claim if self is :working(solution) {
     identical(result, solution.methane_m3_per_day)

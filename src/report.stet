@@ -1,5 +1,6 @@
 // The report that the adviser reads: a table for each tank, and then the recommendation.
 import unicode
+import ./correction { promised_gas }
 import ./digester { Conditions, find_solutions, slurry_litres_per_day }
 import ./feed_limit { FeedLimit, find_feed_limit }
 import ./outcome { Outcome, find_outcome, is_fragile }
@@ -45,7 +46,7 @@ pub spec fn names_outcome(word: Str, outcome: Outcome) -> Bool {
 spec fn is_row_for(row: [Text], plan: Plan, tank_m3: F64, month: Month) -> Bool {
   conditions = conditions_in(plan, tank_m3, month)
   outcome = find_outcome(plan, conditions)
-  gas = if outcome is :working(solution) { solution.methane_m3_per_day } else { 0.0 }
+  gas = if outcome is :working(solution) { promised_gas(plan, conditions, solution) } else { 0.0 }
   row.size == 9
     and row[0] == month.title
     and row[1] == plan.temperatures_c[Int(month)].to_fixed(1)
@@ -62,7 +63,7 @@ fn month_row(plan: Plan, tank_m3: F64, entry: TankMonth) -> List<Text> {
   claim if entry.is_assessed(plan, tank_m3) { is_row_for(result, plan, tank_m3, entry.month) }
 
   conditions = conditions_in(plan, tank_m3, entry.month)
-  gas = entry.outcome.methane_m3_per_day()
+  gas = entry.gas_m3_per_day
   [
     entry.month.title,
     conditions.temperature_c.to_fixed(1),
@@ -132,7 +133,8 @@ fn tank_section(plan: Plan, tank: TankYear) -> Text {
   year_heading(plan, tank) + unicode.format_table(year_rows(plan, tank), year_columns)
 }
 
-// Every steady solution behind a tank's labels, including those that don't count.
+// Every steady solution behind a tank's labels, including those that don't count. Their gas is the
+// model's own.
 pub fn solutions_table(plan: Plan, tank_m3: F64, conditions_for: fn(Month) -> Conditions) -> Text {
   var rows: List<List<Text>> = [
     ["Month", "Undigested", "Acid formers", "Acids", "Methane formers", "Gas/day", "Stability"],

@@ -1,6 +1,6 @@
 import ./model { model_demand, model_figure, model_month }
 import ./plan { Positive }
-import ./samples { TippingTank, random_plan, random_seasonal_plan, village }
+import ./samples { TippingTank, random_corrected_plan, random_plan, random_seasonal_plan, village }
 import ./sizing { recommend }
 
 test "a feed limit is rounded down" {
@@ -182,6 +182,10 @@ test "it agrees when dung and washing follow the seasons" (seed: Int) {
   check_against_model(random_seasonal_plan(seed))
 }
 
+test "it agrees when the gas is corrected" (seed: Int) {
+  check_against_model(random_corrected_plan(seed))
+}
+
 test "it agrees on plans that reach every kind of row and conclusion" {
   var reports = ""
   for seed in 0..40 {
@@ -199,14 +203,14 @@ test "it agrees on plans that reach every kind of row and conclusion" {
 }
 
 test "each month's stable solutions agree with the model" (seed: Int) {
-  plan = each(random_plan(seed), random_seasonal_plan(seed))
+  plan = each(random_plan(seed), random_seasonal_plan(seed), random_corrected_plan(seed))
   tank_m3 = plan.tank_sizes_m3[0]
   rows = tank_text(plan, tank_m3, true).trim_end().lines()[17..].map(line => cells(line))
   for i, (name, _) in calendar {
     dung = model_figure(plan.feed.dung_kg_per_day, i)
     month = model_month(plan, tank_m3, plan.temperatures_c[i], dung)
     stable_gas = rows.filter(row => row[0] == name and row[6] == "stable").map(row => row[5])
-    gas = month.gas_m3_per_day.to_fixed(2)
+    gas = month.uncorrected_m3_per_day.to_fixed(2)
     expect stable_gas.join(" ") == if month.is_fragile { "{gas} 0.00" } else { gas }
   }
 }

@@ -135,6 +135,12 @@ pub fn random_seasonal_plan(seed: Int) -> Plan {
   plan
 }
 
+// The seasonal plan, with a gas factor too.
+pub fn random_corrected_plan(seed: Int) -> Plan {
+  var rng = random.new(seed ^ 1)
+  Plan { ..random_seasonal_plan(seed), gas_factor: between(edit rng, 0.5, 2.0) }
+}
+
 type Zeros = Int where 0 <= it <= 40
 
 // A 10 m³ tank at 35 °C that is fed just enough to stop it working, on a round number of kilograms.

@@ -1,4 +1,5 @@
 // Takes each tank through the year, and picks the smallest that always heats the wash water.
+import ./correction { corrected_gas, promised_gas }
 import ./digester { Conditions, is_stable, methane_in_slurry }
 import ./outcome { Outcome, find_outcome }
 import ./plan { Month, Plan }
@@ -38,10 +39,10 @@ pub fn conditions_in(plan: Plan, tank_m3: F64, month: Month) -> Conditions {
   }
 }
 
-pub data TankMonth { month: Month, outcome: Outcome, demand_m3_per_day: F64 }
+pub data TankMonth { month: Month, outcome: Outcome, gas_m3_per_day: F64, demand_m3_per_day: F64 }
 
 pub fn TankMonth.meets_demand(self) -> Bool {
-  @outcome is :working(_) and @outcome.methane_m3_per_day() >= @demand_m3_per_day
+  @outcome is :working(_) and @gas_m3_per_day >= @demand_m3_per_day
 }
 
 pub type TankYear { pub readonly tank_m3: F64, pub readonly months: List<TankMonth> }
@@ -56,16 +57,19 @@ pub spec fn heats_water(plan: Plan, tank_m3: F64, month: Month) -> Bool {
   conditions = conditions_in(plan, tank_m3, month)
   find_outcome(plan, conditions) is :working(solution)
     and is_stable(plan, conditions, solution)
-    and solution.methane_m3_per_day >= demand_m3_per_day(plan, month)
+    and promised_gas(plan, conditions, solution) >= demand_m3_per_day(plan, month)
 }
 
 pub spec fn heats_water_all_year(plan: Plan, tank_m3: F64) -> Bool {
   every month: Month { heats_water(plan, tank_m3, month) }
 }
 
-// The entry holds the solver's outcome and the demand for its own month.
+// The entry holds the solver's outcome, the gas and the demand for its own month.
 pub spec fn TankMonth.is_assessed(self, plan: Plan, tank_m3: F64) -> Bool {
-  identical(@outcome, find_outcome(plan, conditions_in(plan, tank_m3, @month)))
+  conditions = conditions_in(plan, tank_m3, @month)
+  gas = if @outcome is :working(solution) { promised_gas(plan, conditions, solution) } else { 0.0 }
+  identical(@outcome, find_outcome(plan, conditions))
+    and identical(@gas_m3_per_day, gas)
     and identical(@demand_m3_per_day, demand_m3_per_day(plan, @month))
 }
 
@@ -78,9 +82,12 @@ fn assess_month(plan: Plan, tank_m3: F64, month: Month) -> TankMonth {
   claim result.is_assessed(plan, tank_m3)
   claim result.meets_demand() == heats_water(plan, tank_m3, month)
 
+  conditions = conditions_in(plan, tank_m3, month)
+  outcome = find_outcome(plan, conditions)
   TankMonth {
     month,
-    outcome: find_outcome(plan, conditions_in(plan, tank_m3, month)),
+    outcome,
+    gas_m3_per_day: corrected_gas(plan, conditions, outcome.methane_m3_per_day()),
     demand_m3_per_day: demand_m3_per_day(plan, month),
   }
 }
@@ -92,7 +99,7 @@ pub fn assess_tank(plan: Plan, tank_m3: F64) -> TankYear {
 
   // No month is promised more methane than its dung holds.
   claim every entry in result.months {
-    gas = entry.outcome.methane_m3_per_day()
+    gas = entry.gas_m3_per_day
     gas == 0.0 or 0.0 < gas <= methane_in_slurry(plan.feed, plan.dung_kg_per_day(entry.month))
   }
 

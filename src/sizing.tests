@@ -14,6 +14,19 @@ test "the example needs 10 m³, since 8 m³ works all year but falls short in Ja
   expect months.filter(month => not month.meets_demand()).map(month => month.month) == [:january]
 }
 
+test "the recommendation follows the gas factor" {
+  expect recommend(Plan { ..village(), gas_factor: 0.85 }) == 14.0
+  expect recommend(Plan { ..village(), gas_factor: 1.1 }) == 8.0
+}
+
+test "no factor meets a demand for more methane than the dung holds" {
+  // The dung holds 5.88 m³, which in January heats 553.2 litres.
+  var plan = Plan { ..village(), gas_factor: 2.0 }
+  (litres, expected) = each((553.0, some(8.0)), (554.0, none))
+  plan.wash_water.litres_per_day = :all_year(litres)
+  expect recommend(plan) == expected
+}
+
 test "the sizes may be in any order, or repeated" {
   expect recommend(Plan { ..village(), tank_sizes_m3: [20.0, 6.0, 14.0, 14.0, 16.0] }) == 14.0
 }
@@ -33,7 +46,7 @@ test "a tank that doesn't work isn't recommended, even if no gas is needed" {
 
 test "gas that exactly equals demand meets it" {
   january = assess_tank(village(), 14.0).months[0]
-  gas = january.outcome.methane_m3_per_day()
+  gas = january.gas_m3_per_day
   expect TankMonth { ..january, demand_m3_per_day: gas }.meets_demand()
   expect not TankMonth { ..january, demand_m3_per_day: gas.nextafter(99.0) }.meets_demand()
 }
