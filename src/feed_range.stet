@@ -1,4 +1,5 @@
 // Finds how much dung a day to give a tank in one month, and how far from that it may stray.
+import ./correction { corrected_gas, promised_gas }
 import ./digester {
   Conditions, find_stable_gas, is_stable, more_dung_never_works, max_growth_of,
   outpaces_methane_formers,
@@ -33,7 +34,7 @@ pub spec fn is_good_feed(plan: Plan, tank_m3: F64, month: Month, kg: Int) -> Boo
   conditions = conditions_on(plan, tank_m3, month, kg)
   find_outcome(plan, conditions) is :working(solution)
     and is_stable(plan, conditions, solution)
-    and solution.methane_m3_per_day >= demand_m3_per_day(plan, month)
+    and promised_gas(plan, conditions, solution) >= demand_m3_per_day(plan, month)
 }
 
 pub spec fn are_good_feeds(plan: Plan, tank_m3: F64, month: Month, low: Int, high: Int) -> Bool {
@@ -82,7 +83,8 @@ pub fn find_feed_range(plan: Plan, tank_m3: F64, month: Month, slack: Slack) -> 
       break
     }
 
-    is_good = find_stable_gas(plan, conditions, growth) is some(gas) and gas >= demand
+    is_good = find_stable_gas(plan, conditions, growth) is some(gas)
+      and corrected_gas(plan, conditions, gas) >= demand
     proof stable_gas_decides(plan, tank_m3, month, kg)
     if not is_good {
       if kg - least > 2 * slack { break }

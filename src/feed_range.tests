@@ -19,6 +19,18 @@ test "it doesn't depend on how much dung there is" {
   expect in_january(plan, 10.0, 10) == (172, 162, 256)
 }
 
+test "the good feeds follow the gas factor" {
+  expect in_january(Plan { ..village(), gas_factor: 0.85 }, 10.0, 10) == (221, 211, 256)
+  expect in_january(Plan { ..village(), gas_factor: 1.1 }, 8.0, 10) == (168, 158, 205)
+}
+
+test "a feed that holds less methane than is needed isn't good, whatever the factor" {
+  // January needs 3.189 m³, and 108 kg hold 3.175.
+  var plan = Plan { ..village(), gas_factor: each(1.5, 2.0) }
+  plan.feed.dung_kg_per_day = :all_year(each(0.5, 200.0, 1e6))
+  expect in_january(plan, 10.0, 10) == (119, 109, 256)
+}
+
 test "a run that's too short is passed over for a later one" {
   var plan = two_humped_village()
   plan.wash_water.litres_per_day = :all_year(805.0)

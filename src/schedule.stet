@@ -1,5 +1,6 @@
 // Gives each tank a feed for each month, and picks the smallest that has the dung for all of them.
 import parallel
+import ./correction { corrected_gas, promised_gas }
 import ./digester { Conditions, is_stable, methane_in_slurry, more_dung_holds_more }
 import ./feed_range {
   FeedRange, Slack, are_good_feeds, conditions_on, find_feed_range, is_right_range,
@@ -14,6 +15,7 @@ pub data ScheduledMonth {
   is_met: Bool,
   conditions: Conditions,  // On the range's feed if the month is met, or else on all of its dung.
   outcome: Outcome,
+  gas_m3_per_day: F64,
 }
 
 // The month has the dung for a feed that may be off by `slack` and still heat the water.
@@ -40,20 +42,23 @@ pub fn schedule_month(plan: Plan, tank_m3: F64, month: Month, slack: Slack) -> S
   }
 
   claim identical(result.outcome, find_outcome(plan, result.conditions))
+  claim if result.outcome is :working(solution) {
+    identical(result.gas_m3_per_day, promised_gas(plan, result.conditions, solution))
+  } else {
+    identical(result.gas_m3_per_day, 0.0)
+  }
 
   // A month that's met has enough gas from a stable solution, on dung that it has.
   claim if result.is_met {
     result.conditions.dung_kg_per_day <= plan.dung_kg_per_day(month)
       and result.outcome is :working(solution)
       and is_stable(plan, result.conditions, solution)
-      and solution.methane_m3_per_day >= demand_m3_per_day(plan, month)
+      and result.gas_m3_per_day >= demand_m3_per_day(plan, month)
   }
 
   // No month is promised more methane than its own dung holds.
-  claim if result.outcome is :working(solution) {
-    gas = solution.methane_m3_per_day
-    gas == 0.0 or 0.0 < gas <= methane_in_slurry(plan.feed, plan.dung_kg_per_day(month))
-  }
+  claim result.gas_m3_per_day == 0.0
+    or 0.0 < result.gas_m3_per_day <= methane_in_slurry(plan.feed, plan.dung_kg_per_day(month))
 
   range = find_feed_range(plan, tank_m3, month, slack)
   (is_met, conditions) = if range is some(found)
@@ -64,7 +69,9 @@ pub fn schedule_month(plan: Plan, tank_m3: F64, month: Month, slack: Slack) -> S
     (false, conditions_in(plan, tank_m3, month))
   }
 
-  ScheduledMonth { month, range, is_met, conditions, outcome: find_outcome(plan, conditions) }
+  outcome = find_outcome(plan, conditions)
+  gas_m3_per_day = corrected_gas(plan, conditions, outcome.methane_m3_per_day())
+  ScheduledMonth { month, range, is_met, conditions, outcome, gas_m3_per_day }
 }
 
 pub type Schedule { pub readonly tank_m3: F64, pub readonly months: List<ScheduledMonth> }

@@ -22,7 +22,6 @@ fn legend(slack: Slack) -> Text {
 // The row's cells say what was proved of this month.
 spec fn is_row_for(row: [Text], plan: Plan, entry: ScheduledMonth) -> Bool {
   if row.size != 11 { return false }
-  gas = if entry.outcome is :working(solution) { solution.methane_m3_per_day } else { 0.0 }
   shows_range = if entry.range is some(range) {
     row[3] == "{range.feed}" and row[4] == "{range.least}" and row[5] == "{range.most}"
   } else {
@@ -34,7 +33,7 @@ spec fn is_row_for(row: [Text], plan: Plan, entry: ScheduledMonth) -> Bool {
     and row[2] == "{plan.dung_kg_per_day(entry.month)}"
     and shows_range
     and names_outcome(row[6], entry.outcome)
-    and row[7] == gas.to_fixed(2)
+    and row[7] == entry.gas_m3_per_day.to_fixed(2)
     and row[8] == demand_m3_per_day(plan, entry.month).to_fixed(2)
     and row[9] == (if entry.is_met { "yes" } else { "NO" })
     and row[10] == (if is_fragile(plan, entry.conditions) { "fragile" } else { "" })
@@ -57,7 +56,7 @@ fn month_row(plan: Plan, entry: ScheduledMonth) -> List<Text> {
     least,
     most,
     entry.outcome.label(),
-    entry.outcome.methane_m3_per_day().to_fixed(2),
+    entry.gas_m3_per_day.to_fixed(2),
     demand_m3_per_day(plan, entry.month).to_fixed(2),
     if entry.is_met { "yes" } else { "NO" },
     if is_fragile(plan, entry.conditions) { "fragile" } else { "" },

@@ -1,6 +1,6 @@
 import ./model { model_demand, model_feed_range, model_figure, model_month }
 import ./plan { Positive }
-import ./samples { random_seasonal_plan, village }
+import ./samples { random_corrected_plan, random_seasonal_plan, village }
 import ./schedule { schedule_tanks }
 
 // Drops the padding between a table's columns.
@@ -33,7 +33,7 @@ fn model_schedule(plan: Plan, tank_m3: F64, slack: Slack) -> ModelSchedule {
 
     month = model_month(plan, tank_m3, celsius, fed)
     gas = month.gas_m3_per_day.to_fixed(2)
-    year.stable_gas.push("{name} {gas}")
+    year.stable_gas.push("{name} {month.uncorrected_m3_per_day.to_fixed(2)}")
     if month.is_fragile {
       year.stable_gas.push("{name} 0.00")
       year.fragile.push(name)
@@ -92,6 +92,11 @@ test "every figure in a schedule agrees with a slow model" (seed: Int, slack: Sm
   _ = check_against_model(small_plan(seed), slack)
 }
 
+test "it agrees when the gas is corrected" (seed: Int, slack: SmallSlack) {
+  gas_factor = random_corrected_plan(seed).gas_factor
+  _ = check_against_model(Plan { ..small_plan(seed), gas_factor }, slack)
+}
+
 test "it agrees on plans that reach every kind of row and conclusion" {
   set_time_limit(120s)
   var reports = ""
@@ -114,7 +119,8 @@ fn check_printed_rules(plan: Plan, slack: Slack) {
     row = rows[Int(month)]
     [_, _, some(kg), feed, least, most, _, gas, demand, ..] =
       row.map(cell => cell.to_float()) else panic("the row lacks a figure")
-    most_gas = kg * (plan.feed.degradable_g_per_kg + plan.feed.acids_g_per_kg) * 0.00035
+    fed = min(feed else kg, kg)
+    most_gas = fed * (plan.feed.degradable_g_per_kg + plan.feed.acids_g_per_kg) * 0.00035
     expect row[0] == month.title and kg == plan.dung_kg_per_day(month) and not row.has("NaN")
     expect row[6] == "working" or (row[6] is "sour" | "washed_out" | "unsolved" and gas == 0.0)
     expect gas is some(m3) and 0.0 <= m3 <= most_gas * 1.000000000001 + 0.005

@@ -12,7 +12,7 @@ proof fn stable_gas_decides(plan: Plan, tank_m3: F64, month: Month, kg: WholeFee
   spec growth = max_growth_of(plan, plan.temperature(month))
   claim is_good_feed(plan, tank_m3, month, kg)
     == (find_stable_gas(plan, conditions, growth) is some(gas)
-      and gas >= demand_m3_per_day(plan, month))
+      and corrected_gas(plan, conditions, gas) >= demand_m3_per_day(plan, month))
 }
 
 proof fn no_more_good_feeds(plan: Plan, tank_m3: F64, month: Month, from: WholeFeed) {
