@@ -2,7 +2,7 @@
 import server/scenarios { CommandResult, run_command, start_command }
 import ./model { model_figure }
 import ./plan { Positive }
-import ./samples { Variation, village, village_json, village_json_with }
+import ./samples { Variation, village, village_json, village_json_with, with_gas_factor }
 
 fn with_tool(scene: fn()) {
   scenarios.run(main, autostart: false, files: [("village.json", village_json())], scene)
@@ -148,6 +148,68 @@ test "a bad list of monthly figures exits with 2, and is named" with scenarios {
       exit_code: 2,
       stderr: "digester: bad plan: \"feed.dung_kg_per_day[11]\": must be above 0\n",
     }
+  })
+}
+
+const low_factor_report: [u8] = embed "../test/factor_low.out"
+const high_factor_report: [u8] = embed "../test/factor_high.out"
+const factor_one_report: [u8] = embed "../test/factor_one.out"
+const factor_two_report: [u8] = embed "../test/factor_two.out"
+const corrected_schedule: [u8] = embed "../test/factor_schedule.out"
+const corrected_solutions: [u8] = embed "../test/factor_solutions.out"
+
+test "the report corrects its gas, and says by how much" with scenarios {
+  low = with_gas_factor(with_sizes("[10, 14]"), "0.85")
+  high = with_gas_factor(with_sizes("[8, 10]"), "1.1")
+  with_tool(() => {
+    expect run_command("-", input: low) == CommandResult { stdout: low_factor_report.utf8_lossy() }
+    expect run_command("-", input: high)
+      == CommandResult { stdout: high_factor_report.utf8_lossy() }
+  })
+}
+
+test "the largest factor gives no gas to a month that doesn't work" with scenarios {
+  source = with_gas_factor(village_json_with(dung: "190", sizes: "[2]"), each("2", "2.0"))
+  with_tool(() => {
+    expect run_command("-", input: source)
+      == CommandResult { exit_code: 1, stdout: factor_two_report.utf8_lossy() }
+  })
+}
+
+test "a schedule corrects its gas and its feeds, and says by how much" with scenarios {
+  source = village_json_with(dung: "[200, 250, 220, 180, 150, 150, 130, 170, 190, 220, 240, 240]")
+  with_tool(() => {
+    expect run_command("--schedule 10 -", input: with_gas_factor(source, "0.85"))
+      == CommandResult { exit_code: 1, stdout: corrected_schedule.utf8_lossy() }
+  })
+}
+
+test "--solutions gives the model's own gas, on the corrected feeds" with scenarios {
+  source = with_gas_factor(with_sizes("[8]"), "1.1")
+  with_tool(() => {
+    expect run_command("--schedule 10 --solutions -", input: source)
+      == CommandResult { stdout: corrected_solutions.utf8_lossy() }
+  })
+}
+
+test "a factor of 1 changes neither report" with scenarios {
+  plenty = village_json_with(dung: "400", sizes: "[8, 10, 14]")
+  with_tool(() => {
+    expect run_command("-", input: with_gas_factor(with_sizes("[10]"), "1"))
+      == CommandResult { stdout: factor_one_report.utf8_lossy() }
+    expect run_command("--schedule 10 -", input: with_gas_factor(plenty, "1.0"))
+      == CommandResult { stdout: plenty_schedule.utf8_lossy() }
+  })
+}
+
+test "a bad gas factor exits with 2, and is named" with scenarios {
+  (command, factor) = each(("-", "0"), ("--schedule 10 -", "2.01"))
+  with_tool(() => {
+    expect run_command(command, input: with_gas_factor(with_sizes("[10]"), factor))
+      == CommandResult {
+        exit_code: 2,
+        stderr: "digester: bad plan: \"gas_factor\": must be above 0 and at most 2\n",
+      }
   })
 }
 

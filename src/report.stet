@@ -7,17 +7,23 @@ import ./outcome { Outcome, find_outcome, is_fragile }
 import ./plan { Month, Plan, distinct_sizes }
 import ./sizing { TankMonth, TankYear, assess_tank, conditions_in, demand_m3_per_day, heats_water }
 
-pub const gas_legend =
-  "Gas is methane, in m³ at 0 °C and one atmosphere. Only a stable solution's gas is counted."
+pub fn gas_legend(plan: Plan) -> Text {
+  units =
+    "Gas is methane, in m³ at 0 °C and one atmosphere. Only a stable solution's gas is counted."
+  if plan.gas_factor == 1.0 { return units }
+  "{units}\nEach month's gas is corrected by a factor of {plan.gas_factor}."
+}
 
 pub const fragile_legend =
   "A fragile month works, but could stay sour after a shock, or a start with too little seed."
 
-const legend = """
-  {gas_legend}
-  "Sours above" is the most dung, in kg a day at the same dilution, on which the tank can work.
-  {fragile_legend}
+fn legend(plan: Plan) -> Text {
   """
+    {gas_legend(plan)}
+    "Sours above" is the most dung, in kg a day at the same dilution, on which the tank can work.
+    {fragile_legend}
+    """
+}
 
 pub fn size_text(tank_m3: F64) -> Text { "{tank_m3} m³" }
 
@@ -241,12 +247,12 @@ pub fn write_report(plan: Plan, recommended_m3: F64?, shows_solutions: Bool = fa
   // Each listed size is there once, from the smallest up, and then come the legend and conclusion.
   claim result.bytes
     == distinct_sizes(plan).flat_map(size => tank_text(plan, size, shows_solutions).bytes)
-      + "{legend}\n\n".bytes
+      + "{legend(plan)}\n\n".bytes
       + conclusion(plan, recommended_m3).bytes
 
   var report = ""
   for size in distinct_sizes(plan) { report.add(tank_text(plan, size, shows_solutions)) }
-  report.add("{legend}\n\n")
+  report.add("{legend(plan)}\n\n")
   report.add(conclusion(plan, recommended_m3))
   report
 }

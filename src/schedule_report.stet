@@ -10,9 +10,9 @@ import ./report {
 import ./schedule { Schedule, ScheduledMonth, Schedules }
 import ./sizing { demand_m3_per_day }
 
-fn legend(slack: Slack) -> Text {
+fn legend(plan: Plan, slack: Slack) -> Text {
   """
-    {gas_legend}
+    {gas_legend(plan)}
     Dung and feeds are in kg a day. Any whole feed from Least to Most will do, so Feed may be {slack} kg off.
     State and gas are for Feed where the month is met, and otherwise for all of its dung.
     {fragile_legend}
@@ -148,12 +148,12 @@ fn conclusion(plan: Plan, schedules: Schedules) -> Text {
 pub fn write_schedules(plan: Plan, schedules: Schedules, shows_solutions: Bool = false) -> Text {
   claim result.bytes
     == schedules.tanks.flat_map(tank => tank_text(plan, tank, shows_solutions).bytes)
-      + "{legend(schedules.slack)}\n\n".bytes
+      + "{legend(plan, schedules.slack)}\n\n".bytes
       + conclusion(plan, schedules).bytes
 
   var report = ""
   for tank in schedules.tanks { report.add(tank_text(plan, tank, shows_solutions)) }
-  report.add("{legend(schedules.slack)}\n\n")
+  report.add("{legend(plan, schedules.slack)}\n\n")
   report.add(conclusion(plan, schedules))
   report
 }
