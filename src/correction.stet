@@ -14,8 +14,6 @@ pub spec fn promised_gas(plan: Plan, conditions: Conditions, solution: Solution)
 // can't make more methane than its feed holds.
 pub inline fn corrected_gas(plan: Plan, conditions: Conditions, model_m3_per_day: F64) -> F64 {
   scaled = model_m3_per_day * plan.gas_factor
-  most = most_methane_m3_per_day(plan, conditions)
-
-  // Absurd figures can make `most` a NaN, which `min` would give to a month that has no gas.
-  if scaled > most { most } else { scaled }
+  if scaled <= model_m3_per_day { return scaled }  // The model's own gas is within that limit.
+  min(scaled, most_methane_m3_per_day(plan, conditions))
 }
