@@ -4,15 +4,27 @@ import ./plan { Plan }
 
 // A working month's gas is the model's times the factor, up to all the methane that it's fed.
 pub spec fn promised_gas(plan: Plan, conditions: Conditions, solution: Solution) -> F64 {
-  min(
-    solution.methane_m3_per_day * plan.gas_factor,
-    methane_in_slurry(plan.feed, conditions.dung_kg_per_day),
-  )
+  scaled = solution.methane_m3_per_day * plan.gas_factor
+  limited_to(scaled, methane_in_slurry(plan.feed, conditions.dung_kg_per_day))
+}
+
+// Unlike `min`, this never turns 0 into -0.
+spec fn limited_to(gas: F64, most: F64) -> F64 {
+  if gas > most { most } else { gas }
 }
 
 // Returns the gas that's printed, and compared with demand. A digester may beat the model, but it
 // can't make more methane than its feed holds.
 pub inline fn corrected_gas(plan: Plan, conditions: Conditions, model_m3_per_day: F64) -> F64 {
+  spec most = methane_in_slurry(plan.feed, conditions.dung_kg_per_day)
+  claim if 0.0 <= model_m3_per_day <= most {
+    identical(result, limited_to(model_m3_per_day * plan.gas_factor, most))
+  }
+
+  // No factor makes gas from nothing, or more than was fed in.
+  claim if model_m3_per_day == 0.0 { identical(result, model_m3_per_day) }
+  claim if 0.0 <= model_m3_per_day <= most { 0.0 <= result <= most }
+
   scaled = model_m3_per_day * plan.gas_factor
   if scaled <= model_m3_per_day { return scaled }  // The model's own gas is within that limit.
   min(scaled, most_methane_m3_per_day(plan, conditions))

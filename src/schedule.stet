@@ -56,9 +56,11 @@ pub fn schedule_month(plan: Plan, tank_m3: F64, month: Month, slack: Slack) -> S
       and result.gas_m3_per_day >= demand_m3_per_day(plan, month)
   }
 
-  // No month is promised more methane than its own dung holds.
+  // No month is promised more methane than its own dung holds, or than the part that's fed.
   claim result.gas_m3_per_day == 0.0
     or 0.0 < result.gas_m3_per_day <= methane_in_slurry(plan.feed, plan.dung_kg_per_day(month))
+  claim result.gas_m3_per_day == 0.0
+    or result.gas_m3_per_day <= methane_in_slurry(plan.feed, result.conditions.dung_kg_per_day)
 
   range = find_feed_range(plan, tank_m3, month, slack)
   (is_met, conditions) = if range is some(found)
