@@ -1,6 +1,10 @@
 // Corrects the model's gas by what a nearby digester really gives.
-import ./digester { Conditions, Solution, methane_in_slurry, most_methane_m3_per_day }
-import ./plan { Plan }
+import ./digester {
+  Conditions, Solution, find_solutions, methane_in_slurry, most_methane_m3_per_day,
+}
+import ./feed_limit { find_feed_limit }
+import ./outcome { find_outcome, is_fragile }
+import ./plan { GasFactor, Plan }
 
 // A working month's gas is the model's times the factor, up to all the methane that it's fed.
 pub spec fn promised_gas(plan: Plan, conditions: Conditions, solution: Solution) -> F64 {
@@ -28,4 +32,40 @@ pub inline fn corrected_gas(plan: Plan, conditions: Conditions, model_m3_per_day
   scaled = model_m3_per_day * plan.gas_factor
   if scaled <= model_m3_per_day { return scaled }  // The model's own gas is within that limit.
   min(scaled, most_methane_m3_per_day(plan, conditions))
+}
+
+pub proof fn factor_of_one_changes_no_gas(plan: Plan, conditions: Conditions) {
+  require plan.gas_factor == 1.0, conditions.dung_kg_per_day >= 0.0
+
+  claim if find_outcome(plan, conditions) is :working(solution) {
+    promised_gas(plan, conditions, solution) == solution.methane_m3_per_day
+  }
+
+  if find_outcome(plan, conditions) is :working(solution) {
+    spec gas = solution.methane_m3_per_day
+    prove gas.is_finite()
+    prove 0.0 <= gas <= methane_in_slurry(plan.feed, conditions.dung_kg_per_day)
+    times_one(gas, plan.gas_factor)
+  }
+}
+
+proof fn times_one(gas: F64, factor: F64) {
+  require gas.is_finite(), factor == 1.0
+
+  claim gas * factor == gas
+}
+
+pub proof fn factor_leaves_the_chemistry(
+  plan: Plan,
+  gas_factor: GasFactor,
+  conditions: Conditions,
+) {
+  spec other = Plan { ..plan, gas_factor }
+  claim identical(find_solutions(other, conditions), find_solutions(plan, conditions))
+  claim identical(find_outcome(other, conditions), find_outcome(plan, conditions))
+  claim is_fragile(other, conditions) == is_fragile(plan, conditions)
+  claim identical(
+    find_feed_limit(other, conditions.tank_m3, conditions.temperature_c),
+    find_feed_limit(plan, conditions.tank_m3, conditions.temperature_c),
+  )
 }
