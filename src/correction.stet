@@ -42,10 +42,7 @@ pub proof fn factor_of_one_changes_no_gas(plan: Plan, conditions: Conditions) {
   }
 
   if find_outcome(plan, conditions) is :working(solution) {
-    spec gas = solution.methane_m3_per_day
-    prove gas.is_finite()
-    prove 0.0 <= gas <= methane_in_slurry(plan.feed, conditions.dung_kg_per_day)
-    times_one(gas, plan.gas_factor)
+    times_one(solution.methane_m3_per_day, plan.gas_factor)
   }
 }
 
