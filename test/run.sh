@@ -7,6 +7,10 @@ project=$(dirname "$0")/..
 "$PROGRAM" "$project/examples/village.json" > out
 diff "$project/test/village.out" out
 
+# The example's gas factor works once its comment marks are taken off.
+sed 's|// "gas_factor"|"gas_factor"|' "$project/examples/village.json" | "$PROGRAM" - > out
+grep -q '^Recommended: 14 m³' out
+
 # Every size from 10 litres to 20 m³, in steps of 10 litres.
 sizes=$(seq -s , -f '%.0fe-2' 1 2000)
 sed "s/\[2, 6, 8, 10, 14\]/[$sizes]/" "$project/examples/village.json" | "$PROGRAM" - > out
