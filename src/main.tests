@@ -77,6 +77,14 @@ test "the exit code is 2 if the plan can't be used" with scenarios {
   })
 }
 
+test "a comment that's never closed exits with 2, and is called that" with scenarios {
+  with_tool(() => {
+    ran = run_command("-", input: village_json() + "/* last year's figures")
+    expect ran.exit_code == 2 and ran.stdout == ""
+    expect ran.stderr.contains("never closed")
+  })
+}
+
 const plenty_schedule: [u8] = embed "../test/schedule_plenty.out"
 const no_slack_schedule: [u8] = embed "../test/schedule_no_slack.out"
 const short_schedule: [u8] = embed "../test/schedule_short.out"
