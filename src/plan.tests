@@ -88,3 +88,54 @@ test "any other gas factor is refused by name" {
     expect refusal_of(with_gas_factor(village_json(), factor)).starts_with(`"gas_factor"`)
   }
 }
+
+test "wherever a comment is left open, the error says so, and where it begins" {
+  lines = village_json().lines().map(line => "{line}")
+  for i, line in lines {
+    for at in 0..=line.size {
+      before = line[..at]
+      edited = lines[..i] + ["{before}/* {line[at..]}"] + lines[i + 1..]
+      message = refusal_of(edited.join("\n"))
+      if before.has('/') {
+        expect message == "accepted"  // It's inside a comment already.
+      } else if before.count(`"`) == 1 {
+        expect message.contains("isn't allowed here")  // It's inside a name.
+      } else {
+        expect message == "the comment at line {i + 1}, column {at + 1} is never closed"
+      }
+    }
+  }
+}
+
+// What can begin or end a comment, or hide the marks that do.
+table Mark     | spelling: Str {
+  slash        | "/"
+  star         | "*"
+  open         | "/*"
+  close        | "*/"
+  line_comment | "//"
+  line_feed    | "\n"
+  line_return  | "\r"
+  quote        | `"`
+  backslash    | `\`
+  escape       | `\u`
+}
+
+fn spelled(marks: [Mark]) -> Text { marks.map(mark => mark.spelling).join("") }
+
+test "an error only blames a comment if closing it would help" (marks: List<Mark>, place: u16) {
+  var source = village_json()
+  source.insert(place % (source.size + 1), spelled(marks))
+  message = refusal_of(source)
+  if message.contains("comment") {
+    expect message.ends_with("is never closed")
+    expect not refusal_of(source + " */").contains("comment")
+  }
+}
+
+test "a plan that only lacks a comment's end is always told so" (marks: List<Mark>) {
+  source = village_json() + each("", "/*", "//") + spelled(marks)
+  if refusal_of(source) != "accepted" and refusal_of(source + " */") == "accepted" {
+    expect refusal_of(source).ends_with("is never closed")
+  }
+}
