@@ -1,5 +1,6 @@
 // The adviser's figures. Each one's range is checked as the plan is read.
 import json { Json }
+import ./plan_syntax { parse_commented_json }
 
 pub type Positive = F64 where it > 0.0 and it.is_finite(), "must be above 0"
 pub type NonNegative = F64 where it >= 0.0 and it.is_finite(), "can't be negative"
@@ -75,7 +76,7 @@ pub data Plan is Json {
 // Reads JSON that may have comments. A misspelled or missing figure is an error, since a default
 // would be a guess that the adviser never sees. Only the gas factor may be left out.
 pub fn parse_plan(source: [u8]) -> Plan {
-  document = json.parse_with(source, json.Options { allow_comments: true })
+  document = parse_commented_json(source)
   document.root().decode_strict<Plan>(accepts_non_finite: false)
 }
 

@@ -9,7 +9,7 @@ test "the example is read, with January first" {
 
 expect Month.all.sum(month => month.days) == 365
 
-fn refusal_of(source: Str) -> Text {
+fn refusal_of(source: [u8]) -> Text {
   _ = parse_plan(source) catch e { return e.public_message() }
   "accepted"
 }
@@ -105,6 +105,19 @@ test "wherever a comment is left open, the error says so, and where it begins" {
       }
     }
   }
+}
+
+test "an open comment is found past closed ones, other mistakes and other encodings" {
+  expect refusal_of("/* a */ /*/") == "the comment at line 1, column 9 is never closed"
+  expect refusal_of("\{\"a: 1,\n\"b\": /* 2") == "the comment at line 2, column 6 is never closed"
+  expect refusal_of("\u{feff}/* a") == "the comment at line 1, column 1 is never closed"
+  expect refusal_of(concat(["/* 20 ", [0xb0], "C"])).ends_with("is never closed")
+}
+
+test "a slash that begins no comment is just called a slash" {
+  expect refusal_of("[1/2]") == "must be JSON, but has a '/' at byte 2"
+  expect refusal_of(`["\u/*"]`) == "must be JSON, but has a '/' at byte 4"
+  expect refusal_of(`["\"/*" /]`) == "must be JSON, but has a '/' at byte 8"
 }
 
 // What can begin or end a comment, or hide the marks that do.
