@@ -1,14 +1,10 @@
 # Notes
 
 ## Open questions about the spec
-- **Should `gas_factor` be able to promise more methane than the dung holds?** The ticket says that
-  a month's gas is the model's times the factor, but that can break rule 6, which the ticket doesn't
-  name. The example's 200 kg hold 5.88 m³, and a factor of 2 would promise up to 9.55. So on just
-  those inputs the rule is kept, and gas stops at what the day's feed holds. The reports don't mark
-  such a month, since the ticket gives them only one new line. Should they?
+None.
 
 ## Rules that must always hold
-Rules 1 to 4, 6 and 9 to 11 hold of a schedule too, where a tank is adequate if it's met in every
+Rules 1 to 4, 6 and 9 to 12 hold of a schedule too, where a tank is adequate if it's met in every
 month.
 
 1. Each of the twelve months is labeled exactly once as working, sour, washed out or unsolved.
@@ -25,6 +21,10 @@ month.
 10. On a given feed, the gas factor never changes a month's label, whether it's fragile, or its
     souring feed.
 11. A plan with no gas factor, or a factor of 1, gets the model's own gas, and no line about it.
+12. The lines on limited gas, a rising feed and a degree's change each name every month that meets
+    their rule, and no other. No warning changes a recommendation or an exit code.
+13. On the feed in "On … kg", that month is working and misses demand, and no smaller whole feed
+    above its dung is like that.
 
 ## Other rules
 - A month's one temperature is that of both the slurry and the cold water. The tank is unheated, so
@@ -61,3 +61,8 @@ month.
   Two months with different dung are tied if their multiples agree to twelve digits.
 - A feed on which the month is unsolved isn't good. So a tipping point that falls on a whole number
   of kg ends a run of good feeds, even if the tank works on both sides of it.
+- An unsolved month is neither working nor stopped. So "On … kg" passes over a feed on which it's
+  unsolved, and a month that's only unsolved a degree colder or warmer isn't named for that.
+- A rise of exactly a quarter in the plan's own decimals, such as 100.32 to 125.4 kg, isn't named,
+  though binary rounding can make it look like a trace more.
+- A plan with a comment that's never closed is told of that first, even if it has an earlier mistake.
