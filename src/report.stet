@@ -14,14 +14,16 @@ pub fn gas_legend(plan: Plan) -> Text {
   "{units}\nEach month's gas is corrected by a factor of {plan.gas_factor}."
 }
 
-pub const fragile_legend =
-  "A fragile month works, but could stay sour after a shock, or a start with too little seed."
+pub const caveats = """
+  A fragile month works, but could stay sour after a shock, or a start with too little seed.
+  Each month is taken as settled. While a tank cools or its feed rises, it can give less gas than shown.
+  """
 
 fn legend(plan: Plan) -> Text {
   """
     {gas_legend(plan)}
     "Sours above" is the most dung, in kg a day at the same dilution, on which the tank can work.
-    {fragile_legend}
+    {caveats}
     """
 }
 

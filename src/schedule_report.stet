@@ -4,8 +4,7 @@ import ./feed_range { Slack }
 import ./outcome { is_fragile }
 import ./plan { Month, Plan }
 import ./report {
-  fragile_legend, fragility_warning, gas_legend, names_outcome, size_text, solutions_table,
-  states_choice,
+  caveats, fragility_warning, gas_legend, names_outcome, size_text, solutions_table, states_choice,
 }
 import ./schedule { Schedule, ScheduledMonth, Schedules }
 import ./sizing { demand_m3_per_day }
@@ -15,7 +14,7 @@ fn legend(plan: Plan, slack: Slack) -> Text {
     {gas_legend(plan)}
     Dung and feeds are in kg a day. Any whole feed from Least to Most will do, so Feed may be {slack} kg off.
     State and gas are for Feed where the month is met, and otherwise for all of its dung.
-    {fragile_legend}
+    {caveats}
     """
 }
 

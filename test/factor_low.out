@@ -32,6 +32,7 @@ Gas is methane, in m³ at 0 °C and one atmosphere. Only a stable solution's gas
 Each month's gas is corrected by a factor of 0.85.
 "Sours above" is the most dung, in kg a day at the same dilution, on which the tank can work.
 A fragile month works, but could stay sour after a shock, or a start with too little seed.
+Each month is taken as settled. While a tank cools or its feed rises, it can give less gas than shown.
 
 Recommended: 14 m³, the smallest listed size that meets demand in every month.
 More than 359.5 kg of dung a day would stop it in January. The plan feeds it 200 kg.

@@ -16,6 +16,7 @@ December   21.0  working      118.3     3.82        3.13  yes        284.4  frag
 Gas is methane, in m³ at 0 °C and one atmosphere. Only a stable solution's gas is counted.
 "Sours above" is the most dung, in kg a day at the same dilution, on which the tank can work.
 A fragile month works, but could stay sour after a shock, or a start with too little seed.
+Each month is taken as settled. While a tank cools or its feed rises, it can give less gas than shown.
 
 Recommended: 10 m³, the smallest listed size that meets demand in every month.
 More than 256.8 kg of dung a day would stop it in January. The plan feeds it 200 kg.

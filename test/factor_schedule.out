@@ -18,6 +18,7 @@ Each month's gas is corrected by a factor of 0.85.
 Dung and feeds are in kg a day. Any whole feed from Least to Most will do, so Feed may be 10 kg off.
 State and gas are for Feed where the month is met, and otherwise for all of its dung.
 A fragile month works, but could stay sour after a shock, or a start with too little seed.
+Each month is taken as settled. While a tank cools or its feed rises, it can give less gas than shown.
 
 No tank is recommended, since none of the listed sizes can be fed to meet demand in every month.
 The largest, 10 m³, needs 221 kg of dung a day in January, and has 200 kg.

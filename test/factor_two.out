@@ -17,6 +17,7 @@ Gas is methane, in m³ at 0 °C and one atmosphere. Only a stable solution's gas
 Each month's gas is corrected by a factor of 2.
 "Sours above" is the most dung, in kg a day at the same dilution, on which the tank can work.
 A fragile month works, but could stay sour after a shock, or a start with too little seed.
+Each month is taken as settled. While a tank cools or its feed rises, it can give less gas than shown.
 
 No tank is recommended, since none of the listed sizes meets demand in every month.
 The largest, 2 m³, doesn't in January, February, March, April, June, July, August, September, October, November, December.

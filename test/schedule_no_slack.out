@@ -17,6 +17,7 @@ Gas is methane, in m³ at 0 °C and one atmosphere. Only a stable solution's gas
 Dung and feeds are in kg a day. Any whole feed from Least to Most will do, so Feed may be 0 kg off.
 State and gas are for Feed where the month is met, and otherwise for all of its dung.
 A fragile month works, but could stay sour after a shock, or a start with too little seed.
+Each month is taken as settled. While a tank cools or its feed rises, it can give less gas than shown.
 
 Recommended: 10 m³, the smallest listed size that can be fed to meet demand in every month.
 It is fragile in January, February, November, December.

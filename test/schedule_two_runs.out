@@ -17,6 +17,7 @@ Gas is methane, in m³ at 0 °C and one atmosphere. Only a stable solution's gas
 Dung and feeds are in kg a day. Any whole feed from Least to Most will do, so Feed may be 30 kg off.
 State and gas are for Feed where the month is met, and otherwise for all of its dung.
 A fragile month works, but could stay sour after a shock, or a start with too little seed.
+Each month is taken as settled. While a tank cools or its feed rises, it can give less gas than shown.
 
 No tank is recommended, since none of the listed sizes can be fed to meet demand in every month.
 The largest, 10 m³, needs 1357 kg of dung a day in October, and has 1200 kg.
