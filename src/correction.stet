@@ -34,6 +34,21 @@ pub inline fn corrected_gas(plan: Plan, conditions: Conditions, model_m3_per_day
   min(scaled, most_methane_m3_per_day(plan, conditions))
 }
 
+// Says whether the factor would give more methane than the feed holds.
+pub fn is_gas_limited(plan: Plan, conditions: Conditions) -> Bool {
+  // That's just when less is promised than the model's gas times the factor.
+  claim if conditions.dung_kg_per_day >= 0.0 {
+    result
+      == (find_outcome(plan, conditions) is :working(solution)
+        and promised_gas(plan, conditions, solution)
+          < solution.methane_m3_per_day * plan.gas_factor)
+  }
+
+  if plan.gas_factor <= 1.0 { return false }  // This saves solving the month again.
+  find_outcome(plan, conditions) is :working(solution)
+    and solution.methane_m3_per_day * plan.gas_factor > most_methane_m3_per_day(plan, conditions)
+}
+
 pub proof fn factor_of_one_changes_no_gas(plan: Plan, conditions: Conditions) {
   require plan.gas_factor == 1.0, conditions.dung_kg_per_day >= 0.0
 

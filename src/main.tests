@@ -200,6 +200,25 @@ test "--solutions gives the model's own gas, on the corrected feeds" with scenar
   })
 }
 
+const limited_report: [u8] = embed "../test/limited.out"
+const limited_schedule: [u8] = embed "../test/limited_schedule.out"
+
+test "the months whose gas is limited are named under each tank's table" with scenarios {
+  source = with_gas_factor(village_json_with(litres: "560", sizes: "[10, 14]"), "1.5")
+  with_tool(() => {
+    expect run_command("-", input: source)
+      == CommandResult { exit_code: 1, stdout: limited_report.utf8_lossy() }
+  })
+}
+
+test "a schedule names them on its own feeds, before its solutions" with scenarios {
+  source = with_gas_factor(with_sizes("[10]"), "1.25")
+  with_tool(() => {
+    expect run_command("--schedule 10 --solutions -", input: source)
+      == CommandResult { stdout: limited_schedule.utf8_lossy() }
+  })
+}
+
 test "a factor of 1 changes neither report" with scenarios {
   plenty = village_json_with(dung: "400", sizes: "[8, 10, 14]")
   with_tool(() => {
@@ -239,7 +258,8 @@ fn check_printed_rules(plan: Plan) {
   for section in report.split_text("\n\n") {
     (size, some(_)) = section.cut_text(" m³ holds") else continue
     tank_count += 1
-    rows = section.replace("washed out", "washed_out")
+    (table_text, limited) = section.cut_text("\nGas is limited to what the feed holds in ")
+    rows = table_text.replace("washed out", "washed_out")
       .lines()[2..]
       .map(line => line.words().map(word => "{word}"))
     expect rows.map(row => row[0]).join(" ") == month_names
@@ -251,6 +271,10 @@ fn check_printed_rules(plan: Plan) {
       expect not row.has("NaN") and row[3] != "Infinity" and row[4] != "Infinity"
       gas = row[4].to_float() else panic("gas")
       expect 0.0 <= gas <= most_gas * 1.000000000001 + 0.005
+      if limited is some(names) and names.contains(row[0]) {
+        expect row[2] == "working" and gas >= most_gas * 0.999999999999 - 0.005
+      }
+
       if row[6] == "yes" { expect gas >= (row[5].to_float() else panic("demand")) }
 
       // The label and the feed limit come from different searches, and mustn't disagree.

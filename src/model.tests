@@ -1,12 +1,13 @@
 // A slow version of the chemistry, written from README.md. It shares no code with the solver, and
 // finds where growth meets the losses by halving, where the solver uses the quadratic formula.
-import ./plan { Microbes, Plan, Seasonal, WashWater }
+import ./plan { Microbes, Month, Plan, Seasonal, WashWater }
 
 pub data ModelMonth {
   label: Text,
   gas_m3_per_day: F64 = 0.0,
   uncorrected_m3_per_day: F64 = 0.0,
   is_fragile: Bool = false,
+  is_limited: Bool = false,
 }
 
 data Population { fastest: F64, half: F64, inhibition: F64, loss: F64 }
@@ -57,6 +58,7 @@ pub fn model_month(plan: Plan, tank_m3: F64, celsius: F64, dung_kg_per_day: F64)
     gas_m3_per_day: min(gas * plan.gas_factor, in_dung),
     uncorrected_m3_per_day: gas,
     is_fragile: not methane_formers.gains_on(acids),
+    is_limited: gas * plan.gas_factor > in_dung,
   }
 }
 
@@ -102,4 +104,21 @@ pub fn model_feed_range(
   while is_good.has(least - 1) { least -= 1 }
   while is_good.has(most + 1) { most += 1 }
   (feed, least, most)
+}
+
+// Gives the sentence with its months filled in, or no line if there are none.
+fn naming_months(sentence: Str, is_named: fn(Int) -> Bool) -> List<Text> {
+  var names = List<Text>()
+  for i in 0..12 {
+    if is_named(i) { names.push(Month.all[i].title) }
+  }
+
+  if names.is_empty() { [] } else { [sentence.replace("MONTHS", names.join(", "))] }
+}
+
+// The lines under the table of a tank that's given these twelve feeds.
+pub fn model_footnotes(plan: Plan, tank_m3: F64, feeds: [F64]) -> List<Text> {
+  naming_months("Gas is limited to what the feed holds in MONTHS.", i => {
+    model_month(plan, tank_m3, plan.temperatures_c[i], feeds[i]).is_limited
+  })
 }

@@ -1,6 +1,6 @@
 // The report that the adviser reads: a table for each tank, and then the recommendation.
 import unicode
-import ./correction { promised_gas }
+import ./correction { is_gas_limited, promised_gas }
 import ./digester { Conditions, find_solutions, slurry_litres_per_day }
 import ./feed_limit { FeedLimit, find_feed_limit }
 import ./outcome { Outcome, find_outcome, is_fragile }
@@ -136,9 +136,13 @@ const year_columns: List<unicode.Align> = [
 
 fn tank_section(plan: Plan, tank: TankYear) -> Text {
   claim result
-    == year_heading(plan, tank) + unicode.format_table(year_rows(plan, tank), year_columns)
+    == year_heading(plan, tank)
+      + unicode.format_table(year_rows(plan, tank), year_columns)
+      + gas_limit_note(plan, month => conditions_in(plan, tank.tank_m3, month))
 
-  year_heading(plan, tank) + unicode.format_table(year_rows(plan, tank), year_columns)
+  year_heading(plan, tank)
+    + unicode.format_table(year_rows(plan, tank), year_columns)
+    + gas_limit_note(plan, month => conditions_in(plan, tank.tank_m3, month))
 }
 
 // Every steady solution behind a tank's labels, including those that don't count. Their gas is the
@@ -166,6 +170,12 @@ pub fn solutions_table(plan: Plan, tank_m3: F64, conditions_for: fn(Month) -> Co
 }
 
 fn month_names(months: [Month]) -> Text { months.map(month => month.title).join(", ") }
+
+pub fn gas_limit_note(plan: Plan, conditions_for: fn(Month) -> Conditions) -> Text {
+  limited = Month.all.filter(month => is_gas_limited(plan, conditions_for(month)))
+  if limited.is_empty() { return "" }
+  "Gas is limited to what the feed holds in {month_names(limited)}.\n"
+}
 
 data FeedMargin { month: Month, limit_kg: F64, dung_kg: F64 }
 

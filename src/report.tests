@@ -1,4 +1,4 @@
-import ./model { model_demand, model_figure, model_month }
+import ./model { model_demand, model_figure, model_footnotes, model_month }
 import ./plan { Positive }
 import ./samples { TippingTank, random_corrected_plan, random_plan, random_seasonal_plan, village }
 import ./sizing { recommend }
@@ -93,6 +93,10 @@ fn check_limit(plan: Plan, tank_m3: F64, celsius: F64, printed: Str) {
   expect model_month(plan, tank_m3, celsius, works * 1.001).label == beyond
 }
 
+fn monthly_dung(plan: Plan) -> List<F64> {
+  List.filled_by(12, i => model_figure(plan.feed.dung_kg_per_day, i))
+}
+
 data PrintedYear {
   short: List<Text> = [],
   fragile: List<Text> = [],
@@ -102,7 +106,7 @@ data PrintedYear {
 // Checks every cell of a tank's table, and returns what the conclusion should draw from it.
 fn check_table(plan: Plan, tank_m3: F64, section: Str) -> PrintedYear {
   lines = section.lines()
-  expect lines.size == 14
+  expect lines[14..].join("\n") == model_footnotes(plan, tank_m3, monthly_dung(plan)).join("\n")
   var year = PrintedYear {}
   for i, (name, days) in calendar {
     celsius = plan.temperatures_c[i]
@@ -128,7 +132,7 @@ fn check_table(plan: Plan, tank_m3: F64, section: Str) -> PrintedYear {
     if row[7].cut(' ').0.to_float() is some(feed) { year.limits.push((name, feed)) }
   }
 
-  dung = List.filled_by(12, i => model_figure(plan.feed.dung_kg_per_day, i)).sorted()
+  dung = monthly_dung(plan).sorted()
   kg_held = 1000.0 * tank_m3 / (1.0 + plan.feed.water_litres_per_kg)
   var days_held = [dung[11], dung[0]].map(kg => (kg_held / kg).to_fixed(1))
   days_held.dedup()
@@ -205,7 +209,9 @@ test "it agrees on plans that reach every kind of row and conclusion" {
 test "each month's stable solutions agree with the model" (seed: Int) {
   plan = each(random_plan(seed), random_seasonal_plan(seed), random_corrected_plan(seed))
   tank_m3 = plan.tank_sizes_m3[0]
-  rows = tank_text(plan, tank_m3, true).trim_end().lines()[17..].map(line => cells(line))
+  text = tank_text(plan, tank_m3, true)
+  (_, some(solutions)) = text.cut_text("\n\n") else panic("there's no second table")
+  rows = solutions.trim_end().lines()[2..].map(line => cells(line))
   for i, (name, _) in calendar {
     dung = model_figure(plan.feed.dung_kg_per_day, i)
     month = model_month(plan, tank_m3, plan.temperatures_c[i], dung)

@@ -4,7 +4,8 @@ import ./feed_range { Slack }
 import ./outcome { is_fragile }
 import ./plan { Month, Plan }
 import ./report {
-  caveats, fragility_warning, gas_legend, names_outcome, size_text, solutions_table, states_choice,
+  caveats, fragility_warning, gas_legend, gas_limit_note, names_outcome, size_text, solutions_table,
+  states_choice,
 }
 import ./schedule { Schedule, ScheduledMonth, Schedules }
 import ./sizing { demand_m3_per_day }
@@ -92,11 +93,15 @@ fn schedule_rows(plan: Plan, tank: Schedule) -> List<List<Text>> {
 }
 
 fn tank_section(plan: Plan, tank: Schedule) -> Text {
-  claim result.ends_with(unicode.format_table(schedule_rows(plan, tank), columns))
+  claim result.ends_with(
+    unicode.format_table(schedule_rows(plan, tank), columns)
+      + gas_limit_note(plan, month => tank.conditions_in(month))
+  )
 
   months_met = tank.months.count(entry => entry.is_met)
   "{size_text(tank.tank_m3)} can be fed to meet demand in {months_met} of 12 months.\n"
     + unicode.format_table(schedule_rows(plan, tank), columns)
+    + gas_limit_note(plan, month => tank.conditions_in(month))
 }
 
 // All that the report says of one tank, with a blank line after each table.

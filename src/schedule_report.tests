@@ -1,4 +1,4 @@
-import ./model { model_demand, model_feed_range, model_figure, model_month }
+import ./model { model_demand, model_feed_range, model_figure, model_footnotes, model_month }
 import ./plan { Positive }
 import ./samples { random_corrected_plan, random_seasonal_plan, village }
 import ./schedule { schedule_tanks }
@@ -8,6 +8,7 @@ fn unpadded(line: Str) -> Text { line.words().list().join(" ") }
 
 data ModelSchedule {
   rows: List<Text> = [],
+  feeds: List<F64> = [],
   stable_gas: List<Text> = [],
   fragile: List<Text> = [],
   shortfalls: List<Text> = [],
@@ -31,6 +32,7 @@ fn model_schedule(plan: Plan, tank_m3: F64, slack: Slack) -> ModelSchedule {
       year.shortfalls.push("has no feed that will do in {name}.")
     }
 
+    year.feeds.push(fed)
     month = model_month(plan, tank_m3, celsius, fed)
     gas = month.gas_m3_per_day.to_fixed(2)
     year.stable_gas.push("{name} {month.uncorrected_m3_per_day.to_fixed(2)}")
@@ -58,7 +60,7 @@ fn check_against_model(plan: Plan, slack: Slack) -> Text {
   for i, year in years {
     expect sections[2 * i][0]
       == "{sizes[i]} m³ can be fed to meet demand in {12 - year.shortfalls.size} of 12 months."
-    expect sections[2 * i][2..] == year.rows
+    expect sections[2 * i][2..] == year.rows + model_footnotes(plan, sizes[i], year.feeds)
     stable = sections[2 * i + 1].filter(line => line.ends_with(" stable"))
     expect stable.map(line => "{line.cut(' ').0} {line.words().list()[5]}") == year.stable_gas
   }
