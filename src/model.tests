@@ -122,3 +122,16 @@ pub fn model_footnotes(plan: Plan, tank_m3: F64, feeds: [F64]) -> List<Text> {
     model_month(plan, tank_m3, plan.temperatures_c[i], feeds[i]).is_limited
   })
 }
+
+// The report's last lines, if that tank is recommended.
+pub fn model_warnings(plan: Plan, tank_m3: F64, feeds: [F64]) -> List<Text> {
+  fragile = naming_months("It is fragile in MONTHS.", i => {
+    model_month(plan, tank_m3, plan.temperatures_c[i], feeds[i]).is_fragile
+  })
+
+  rising = naming_months(
+    "Its feed rises by more than a quarter in MONTHS. A sudden rise can sour it, so build up slowly.",
+    i => feeds[i] > 1.25 * feeds[if i == 0 { 11 } else { i - 1 }],
+  )
+  fragile + rising
+}

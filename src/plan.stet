@@ -28,6 +28,12 @@ pub table Month | title: Str  | days: Int {
   december      | "December"  | 31
 }
 
+pub fn Month.previous(self) -> Month {
+  claim if self == :january { result == :december } else { Int(result) == Int(self) - 1 }
+
+  Month.all[(Int(self) + 11) % 12]
+}
+
 // A plan gives this as one number, or as a list of twelve from January.
 pub type Seasonal = all_year(Positive) | by_month(TwelveFigures)
 

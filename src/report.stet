@@ -3,6 +3,7 @@ import unicode
 import ./correction { is_gas_limited, promised_gas }
 import ./digester { Conditions, find_solutions, slurry_litres_per_day }
 import ./feed_limit { FeedLimit, find_feed_limit }
+import ./hazards { is_sudden_rise }
 import ./outcome { Outcome, find_outcome, is_fragile }
 import ./plan { Month, Plan, distinct_sizes }
 import ./sizing { TankMonth, TankYear, assess_tank, conditions_in, demand_m3_per_day, heats_water }
@@ -202,9 +203,25 @@ fn overfeeding_warning(plan: Plan, tank_m3: F64) -> Text {
     + "The plan feeds it {dung_kg} kg.\n"
 }
 
-pub fn fragility_warning(plan: Plan, conditions_for: fn(Month) -> Conditions) -> Text {
+fn fragility_warning(plan: Plan, conditions_for: fn(Month) -> Conditions) -> Text {
   fragile = Month.all.filter(month => is_fragile(plan, conditions_for(month)))
   if fragile.is_empty() { "" } else { "It is fragile in {month_names(fragile)}.\n" }
+}
+
+fn rising_feed_warning(conditions_for: fn(Month) -> Conditions) -> Text {
+  rising = Month.all.filter(month => {
+    (before, after) = (conditions_for(month.previous()), conditions_for(month))
+    is_sudden_rise(before.dung_kg_per_day, after.dung_kg_per_day)
+  })
+
+  if rising.is_empty() { return "" }
+  "Its feed rises by more than a quarter in {month_names(rising)}. "
+    + "A sudden rise can sour it, so build up slowly.\n"
+}
+
+// Both reports end with these, for the recommended tank.
+pub fn closing_warnings(plan: Plan, conditions_for: fn(Month) -> Conditions) -> Text {
+  fragility_warning(plan, conditions_for) + rising_feed_warning(conditions_for)
 }
 
 // The text begins by recommending this size, or by saying that none is recommended.
@@ -221,7 +238,7 @@ fn recommendation(plan: Plan, tank_m3: F64) -> Text {
 
   "Recommended: {size_text(tank_m3)}, the smallest listed size that meets demand in every month.\n"
     + overfeeding_warning(plan, tank_m3)
-    + fragility_warning(plan, month => conditions_in(plan, tank_m3, month))
+    + closing_warnings(plan, month => conditions_in(plan, tank_m3, month))
 }
 
 fn refusal(largest: TankYear) -> Text {

@@ -1,4 +1,4 @@
-import ./model { model_demand, model_figure, model_footnotes, model_month }
+import ./model { model_demand, model_figure, model_footnotes, model_month, model_warnings }
 import ./plan { Positive }
 import ./samples { TippingTank, random_corrected_plan, random_plan, random_seasonal_plan, village }
 import ./sizing { recommend }
@@ -97,11 +97,7 @@ fn monthly_dung(plan: Plan) -> List<F64> {
   List.filled_by(12, i => model_figure(plan.feed.dung_kg_per_day, i))
 }
 
-data PrintedYear {
-  short: List<Text> = [],
-  fragile: List<Text> = [],
-  limits: List<(Text, F64)> = [],
-}
+data PrintedYear { short: List<Text> = [], limits: List<(Text, F64)> = [] }
 
 // Checks every cell of a tank's table, and returns what the conclusion should draw from it.
 fn check_table(plan: Plan, tank_m3: F64, section: Str) -> PrintedYear {
@@ -128,7 +124,6 @@ fn check_table(plan: Plan, tank_m3: F64, section: Str) -> PrintedYear {
     expect row[8..].join("|") == if month.is_fragile { "fragile" } else { "" }
 
     if not is_met { year.short.push(name) }
-    if month.is_fragile { year.fragile.push(name) }
     if row[7].cut(' ').0.to_float() is some(feed) { year.limits.push((name, feed)) }
   }
 
@@ -156,8 +151,7 @@ fn check_recommendation(plan: Plan, tank_m3: F64, year: PrintedYear, lines: [Str
         == "More than {feed.to_fixed(1)} kg of dung a day would stop it in {name}. The plan feeds it {dung} kg."
   })
 
-  expect lines[2..].join("\n")
-    == if year.fragile.is_empty() { "" } else { "It is fragile in {year.fragile.join(", ")}." }
+  expect lines[2..].join("\n") == model_warnings(plan, tank_m3, monthly_dung(plan)).join("\n")
 }
 
 fn check_against_model(plan: Plan) {

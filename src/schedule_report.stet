@@ -4,7 +4,7 @@ import ./feed_range { Slack }
 import ./outcome { is_fragile }
 import ./plan { Month, Plan }
 import ./report {
-  caveats, fragility_warning, gas_legend, gas_limit_note, names_outcome, size_text, solutions_table,
+  caveats, closing_warnings, gas_legend, gas_limit_note, names_outcome, size_text, solutions_table,
   states_choice,
 }
 import ./schedule { Schedule, ScheduledMonth, Schedules }
@@ -122,7 +122,7 @@ fn recommendation(plan: Plan, tank: Schedule) -> Text {
 
   "Recommended: {size_text(tank.tank_m3)}, "
     + "the smallest listed size that can be fed to meet demand in every month.\n"
-    + fragility_warning(plan, month => tank.conditions_in(month))
+    + closing_warnings(plan, month => tank.conditions_in(month))
 }
 
 // Says why a month isn't met.

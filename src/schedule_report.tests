@@ -1,4 +1,6 @@
-import ./model { model_demand, model_feed_range, model_figure, model_footnotes, model_month }
+import ./model {
+  model_demand, model_feed_range, model_figure, model_footnotes, model_month, model_warnings,
+}
 import ./plan { Positive }
 import ./samples { random_corrected_plan, random_seasonal_plan, village }
 import ./schedule { schedule_tanks }
@@ -10,7 +12,6 @@ data ModelSchedule {
   rows: List<Text> = [],
   feeds: List<F64> = [],
   stable_gas: List<Text> = [],
-  fragile: List<Text> = [],
   shortfalls: List<Text> = [],
 }
 
@@ -38,7 +39,6 @@ fn model_schedule(plan: Plan, tank_m3: F64, slack: Slack) -> ModelSchedule {
     year.stable_gas.push("{name} {month.uncorrected_m3_per_day.to_fixed(2)}")
     if month.is_fragile {
       year.stable_gas.push("{name} 0.00")
-      year.fragile.push(name)
       verdict.add(" fragile")
     }
 
@@ -67,9 +67,8 @@ fn check_against_model(plan: Plan, slack: Slack) -> Text {
 
   ending = sections[sections.size - 1]
   if years.find_where(year => year.shortfalls.is_empty()) is some(i) {
-    fragile = years[i].fragile.join(", ")
     expect ending[0].starts_with("Recommended: {sizes[i]} m³,")
-    expect ending[1..].join("\n") == if fragile == "" { "" } else { "It is fragile in {fragile}." }
+    expect ending[1..] == model_warnings(plan, sizes[i], years[i].feeds)
   } else {
     last = sizes.size - 1
     expect ending[0].starts_with("No tank is recommended,")
@@ -105,7 +104,7 @@ test "it agrees on plans that reach every kind of row and conclusion" {
   for seed in 0..20 { reports.add(check_against_model(small_plan(seed), seed)) }
   for words in [
     " working ", " sour ", " washed out ", "yes  fragile", "NO   fragile", "Recommended",
-    "It is fragile", "has no feed", " needs ",
+    "It is fragile", "Its feed rises", "has no feed", " needs ",
   ] {
     expect reports.contains(words)
   }

@@ -21,3 +21,4 @@ Each month is taken as settled. While a tank cools or its feed rises, it can giv
 
 Recommended: 10 m³, the smallest listed size that can be fed to meet demand in every month.
 It is fragile in January, February, November, December.
+Its feed rises by more than a quarter in June. A sudden rise can sour it, so build up slowly.

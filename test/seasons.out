@@ -21,3 +21,4 @@ Each month is taken as settled. While a tank cools or its feed rises, it can giv
 Recommended: 10 m³, the smallest listed size that meets demand in every month.
 More than 284.4 kg of dung a day would stop it in December. The plan feeds it 240 kg.
 It is fragile in January, February, March, September, October, November, December.
+Its feed rises by more than a quarter in February. A sudden rise can sour it, so build up slowly.
