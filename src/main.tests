@@ -240,6 +240,35 @@ test "a bad gas factor exits with 2, and is named" with scenarios {
   })
 }
 
+const rising_schedule: [u8] = embed "../test/rise_schedule.out"
+const cold_month_report: [u8] = embed "../test/weather_cold.out"
+const hot_month_report: [u8] = embed "../test/weather_hot.out"
+
+test "a schedule warns of a sudden rise and of the weather, on its own feeds" with scenarios {
+  source = village_json_with(litres: "[300, 300, 300{", 150".repeat(8)}, 300]", sizes: "[14]")
+    .replace(`"acid_inhibition_g_per_l": 10`, `"acid_inhibition_g_per_l": 1`)
+  with_tool(() => {
+    expect run_command("--schedule 10 -", input: source)
+      == CommandResult { stdout: rising_schedule.utf8_lossy() }
+  })
+}
+
+test "a tank that a colder January would stop is recommended with a warning" with scenarios {
+  with_tool(() => {
+    expect run_command("-", input: with_gas_factor(with_sizes("[8]"), "1.1"))
+      == CommandResult { stdout: cold_month_report.utf8_lossy() }
+  })
+}
+
+test "a hot month is warned of too, and so is a rise from December to January" with scenarios {
+  source = village_json_with(dung: "[201, 200, 160, 200, 200, 160, 200.5, 200, 200, 200, 200, 160]")
+    .replace("31, 34, 33", "31, 42.5, 33")
+  with_tool(() => {
+    expect run_command("-", input: source)
+      == CommandResult { stdout: hot_month_report.utf8_lossy() }
+  })
+}
+
 test "a reader that goes away ends the tool with 141" with scenarios {
   with_tool(() => {
     process = start_command("village.json")

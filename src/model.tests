@@ -133,5 +133,13 @@ pub fn model_warnings(plan: Plan, tank_m3: F64, feeds: [F64]) -> List<Text> {
     "Its feed rises by more than a quarter in MONTHS. A sudden rise can sour it, so build up slowly.",
     i => feeds[i] > 1.25 * feeds[if i == 0 { 11 } else { i - 1 }],
   )
-  fragile + rising
+
+  stopped = naming_months("A degree colder or warmer would stop it in MONTHS.", i => {
+    [-1.0, 1.0].any(change => {
+      celsius = (plan.temperatures_c[i] + change).clamp(0.0, 100.0)
+      model_month(plan, tank_m3, celsius, feeds[i]).label != "working"
+    })
+  })
+
+  fragile + rising + stopped
 }

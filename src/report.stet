@@ -3,7 +3,7 @@ import unicode
 import ./correction { is_gas_limited, promised_gas }
 import ./digester { Conditions, find_solutions, slurry_litres_per_day }
 import ./feed_limit { FeedLimit, find_feed_limit }
-import ./hazards { is_sudden_rise }
+import ./hazards { is_stopped_by_a_degree, is_sudden_rise }
 import ./outcome { Outcome, find_outcome, is_fragile }
 import ./plan { Month, Plan, distinct_sizes }
 import ./sizing { TankMonth, TankYear, assess_tank, conditions_in, demand_m3_per_day, heats_water }
@@ -219,9 +219,17 @@ fn rising_feed_warning(conditions_for: fn(Month) -> Conditions) -> Text {
     + "A sudden rise can sour it, so build up slowly.\n"
 }
 
+fn weather_warning(plan: Plan, conditions_for: fn(Month) -> Conditions) -> Text {
+  stopped = Month.all.filter(month => is_stopped_by_a_degree(plan, conditions_for(month)))
+  if stopped.is_empty() { return "" }
+  "A degree colder or warmer would stop it in {month_names(stopped)}.\n"
+}
+
 // Both reports end with these, for the recommended tank.
 pub fn closing_warnings(plan: Plan, conditions_for: fn(Month) -> Conditions) -> Text {
-  fragility_warning(plan, conditions_for) + rising_feed_warning(conditions_for)
+  fragility_warning(plan, conditions_for)
+    + rising_feed_warning(conditions_for)
+    + weather_warning(plan, conditions_for)
 }
 
 // The text begins by recommending this size, or by saying that none is recommended.

@@ -37,3 +37,4 @@ Each month is taken as settled. While a tank cools or its feed rises, it can giv
 Recommended: 8 m³, the smallest listed size that meets demand in every month.
 More than 205.4 kg of dung a day would stop it in January. The plan feeds it 200 kg.
 It is fragile in January, February, March, April, July, August, September, October, November, December.
+A degree colder or warmer would stop it in January.

@@ -1,0 +1,25 @@
+10 m³ holds its slurry for 24.9 to 31.3 days, and meets demand in 12 of 12 months.
+Month        °C  State    Gas/month  Gas/day  Demand/day  Met  Sours above
+January    20.0  working      113.7     3.67        3.19  yes        256.8  fragile
+February   23.0  working      113.8     4.06        3.00  yes        347.3  fragile
+March      27.0  working      111.7     3.60        2.74  yes        510.9  fragile
+April      31.0  working      137.6     4.59        2.49  yes        741.8
+May        42.5  working      127.5     4.11        1.75  yes        229.4  fragile
+June       33.0  working      113.3     3.78        2.36  yes        890.7
+July       30.0  working      141.2     4.56        2.55  yes        676.4
+August     29.0  working      139.5     4.50        2.61  yes        616.4  fragile
+September  29.0  working      135.0     4.50        2.61  yes        616.4  fragile
+October    28.0  working      137.8     4.45        2.68  yes        561.4  fragile
+November   25.0  working      127.4     4.25        2.87  yes        422.1  fragile
+December   21.0  working      101.1     3.26        3.13  yes        284.4  fragile
+
+Gas is methane, in m³ at 0 °C and one atmosphere. Only a stable solution's gas is counted.
+"Sours above" is the most dung, in kg a day at the same dilution, on which the tank can work.
+A fragile month works, but could stay sour after a shock, or a start with too little seed.
+Each month is taken as settled. While a tank cools or its feed rises, it can give less gas than shown.
+
+Recommended: 10 m³, the smallest listed size that meets demand in every month.
+More than 229.4 kg of dung a day would stop it in May. The plan feeds it 200 kg.
+It is fragile in January, February, March, May, August, September, October, November, December.
+Its feed rises by more than a quarter in January, July. A sudden rise can sour it, so build up slowly.
+A degree colder or warmer would stop it in May.
