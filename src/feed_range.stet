@@ -96,3 +96,34 @@ pub fn find_feed_range(plan: Plan, tank_m3: F64, month: Month, slack: Slack) -> 
 
   if kg - least > 2 * slack { FeedRange { feed: least + slack, least, most: kg - 1 } } else { none }
 }
+
+pub spec fn works_but_misses_demand(plan: Plan, tank_m3: F64, month: Month, kg: WholeFeed) -> Bool {
+  find_outcome(plan, conditions_on(plan, tank_m3, month, kg)) is :working(_)
+    and not is_good_feed(plan, tank_m3, month, kg)
+}
+
+// Returns the smallest whole feed above the month's dung on which it works, but misses demand.
+pub fn find_shortfall_feed(plan: Plan, tank_m3: F64, month: Month) -> WholeFeed? {
+  claim if result is some(kg) {
+    F64(kg) > plan.dung_kg_per_day(month) and works_but_misses_demand(plan, tank_m3, month, kg)
+  }
+
+  claim every kg in 1..=100_000 {
+    if F64(kg) > plan.dung_kg_per_day(month) and works_but_misses_demand(plan, tank_m3, month, kg) {
+      result is some(found) and found <= kg
+    }
+  }
+
+  dung = plan.dung_kg_per_day(month)
+  demand = demand_m3_per_day(plan, month)
+  growth = max_growth_of(plan, plan.temperature(month))
+  for kg in 1..=max_feed_kg {
+    if F64(kg) <= dung { continue }
+    conditions = conditions_on(plan, tank_m3, month, kg)
+    if outpaces_methane_formers(plan, conditions, growth) { break }
+    gas = find_stable_gas(plan, conditions, growth) else continue
+    if corrected_gas(plan, conditions, gas) < demand { return kg }
+  }
+
+  none
+}

@@ -269,6 +269,27 @@ test "a hot month is warned of too, and so is a rise from December to January" w
   })
 }
 
+const shortfall_report: [u8] = embed "../test/shortfall.out"
+const every_warning_report: [u8] = embed "../test/every_warning.out"
+
+test "the report gives the feed on which a working tank would miss demand" with scenarios {
+  source = with_sizes("[8]").replace(`"max_growth_per_day": 0.35`, `"max_growth_per_day": 1`)
+  with_tool(() => {
+    expect run_command("-", input: source)
+      == CommandResult { stdout: shortfall_report.utf8_lossy() }
+  })
+}
+
+test "a report with every warning has them in order" with scenarios {
+  source = village_json_with(dung: "[{"200, ".repeat(11)}270]", sizes: "[8]")
+    .replace("31, 34, 33", "31, 43.5, 33")
+    .replace(`"max_growth_per_day": 0.35`, `"max_growth_per_day": 1`)
+  with_tool(() => {
+    expect run_command("-", input: with_gas_factor(source, "1.3"))
+      == CommandResult { stdout: every_warning_report.utf8_lossy() }
+  })
+}
+
 test "a reader that goes away ends the tool with 141" with scenarios {
   with_tool(() => {
     process = start_command("village.json")

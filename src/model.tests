@@ -106,6 +106,19 @@ pub fn model_feed_range(
   (feed, least, most)
 }
 
+// Returns the first whole feed above the month's dung on which the tank works but misses demand.
+pub fn model_shortfall_feed(plan: Plan, tank_m3: F64, month: Int) -> Int? {
+  celsius = plan.temperatures_c[month]
+  dung = try model_figure(plan.feed.dung_kg_per_day, month).floor().to_int()
+  for kg in dung + 1..=100_000 {
+    fed = model_month(plan, tank_m3, celsius, F64(kg))
+    if fed.label != "working" { break }
+    if fed.gas_m3_per_day < model_demand(plan.wash_water, month, celsius) { return kg }
+  }
+
+  none
+}
+
 // Gives the sentence with its months filled in, or no line if there are none.
 fn naming_months(sentence: Str, is_named: fn(Int) -> Bool) -> List<Text> {
   var names = List<Text>()

@@ -3,6 +3,7 @@ import unicode
 import ./correction { is_gas_limited, promised_gas }
 import ./digester { Conditions, find_solutions, slurry_litres_per_day }
 import ./feed_limit { FeedLimit, find_feed_limit }
+import ./feed_range { find_shortfall_feed }
 import ./hazards { is_stopped_by_a_degree, is_sudden_rise }
 import ./outcome { Outcome, find_outcome, is_fragile }
 import ./plan { Month, Plan, distinct_sizes }
@@ -187,20 +188,39 @@ fn FeedMargin.is_tighter_than(self, other: FeedMargin) -> Bool {
   @limit_kg / @dung_kg < other.limit_kg / other.dung_kg * (1.0 - 1e-12)
 }
 
-// Names the month whose dung comes closest to stopping the tank, or the earliest of several.
+// Of several that are tied, this returns the earliest.
+fn tightest_margin(margins: [FeedMargin]) -> FeedMargin? {
+  var tightest = try margins.first()
+  for margin in margins {
+    if margin.is_tighter_than(tightest) { tightest = margin }
+  }
+
+  tightest
+}
+
+// Names the month whose dung comes closest to stopping the tank.
 fn overfeeding_warning(plan: Plan, tank_m3: F64) -> Text {
-  var tightest: FeedMargin? = none
+  var margins = List<FeedMargin>()
   for month in Month.all {
     limit = find_feed_limit(plan, tank_m3, plan.temperature(month))
     limit_kg = limit.kg_per_day() else return "Its feed limit in {month.title} is unsolved.\n"
-    margin = FeedMargin { month, limit_kg, dung_kg: plan.dung_kg_per_day(month) }
-    if tightest is some(earlier) and not margin.is_tighter_than(earlier) { continue }
-    tightest = margin
+    margins.push(FeedMargin { month, limit_kg, dung_kg: plan.dung_kg_per_day(month) })
   }
 
-  FeedMargin { month, limit_kg, dung_kg } = tightest else panic("a year has months")
+  FeedMargin { month, limit_kg, dung_kg } = tightest_margin(margins) else panic("a year has months")
   "More than {feed_text(limit_kg)} kg of dung a day would stop it in {month.title}. "
     + "The plan feeds it {dung_kg} kg.\n"
+}
+
+// Names the month whose dung comes closest to leaving a working tank short of gas.
+fn shortfall_warning(plan: Plan, tank_m3: F64) -> Text {
+  margins = Month.all.filter_map(month => {
+    kg = try find_shortfall_feed(plan, tank_m3, month)
+    FeedMargin { month, limit_kg: F64(kg), dung_kg: plan.dung_kg_per_day(month) }
+  })
+
+  tightest = tightest_margin(margins) else return ""
+  "On {tightest.limit_kg} kg it would still work in {tightest.month.title}, but miss demand.\n"
 }
 
 fn fragility_warning(plan: Plan, conditions_for: fn(Month) -> Conditions) -> Text {
@@ -246,6 +266,7 @@ fn recommendation(plan: Plan, tank_m3: F64) -> Text {
 
   "Recommended: {size_text(tank_m3)}, the smallest listed size that meets demand in every month.\n"
     + overfeeding_warning(plan, tank_m3)
+    + shortfall_warning(plan, tank_m3)
     + closing_warnings(plan, month => conditions_in(plan, tank_m3, month))
 }
 

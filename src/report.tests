@@ -1,4 +1,7 @@
-import ./model { model_demand, model_figure, model_footnotes, model_month, model_warnings }
+import random
+import ./model {
+  model_demand, model_figure, model_footnotes, model_month, model_shortfall_feed, model_warnings,
+}
 import ./plan { Positive }
 import ./samples { TippingTank, random_corrected_plan, random_plan, random_seasonal_plan, village }
 import ./sizing { recommend }
@@ -45,6 +48,26 @@ test "the days that slurry is held are a range only if its ends print differentl
 
 test "the warning gives no figure if a month's limit is unknown" {
   expect overfeeding_warning(village(), 1e308) == "Its feed limit in January is unsolved.\n"
+}
+
+// These methane formers outlast the acid formers, so gas runs short well before the tank stops.
+fn hardy_village() -> Plan {
+  var plan = village()
+  plan.methane_formers.max_growth_per_day = 1.0
+  plan
+}
+
+test "the feed that misses demand is named for the earliest of the months that tie" {
+  var plan = hardy_village(), dung: List<Positive> = List.filled(12, 200.0)
+  share = F64(each(80..=99)) / 100.0
+  for month in [Month.january, each(Month.february, Month.december)] {
+    kg = find_shortfall_feed(plan, 8.0, month) else panic("each month has one")
+    dung[Int(month)] = F64(kg) * share
+  }
+
+  plan.feed.dung_kg_per_day = :by_month(dung)
+  expect shortfall_warning(plan, 8.0)
+    == "On 262 kg it would still work in January, but miss demand.\n"
 }
 
 const calendar = [
@@ -151,7 +174,15 @@ fn check_recommendation(plan: Plan, tank_m3: F64, year: PrintedYear, lines: [Str
         == "More than {feed.to_fixed(1)} kg of dung a day would stop it in {name}. The plan feeds it {dung} kg."
   })
 
-  expect lines[2..].join("\n") == model_warnings(plan, tank_m3, monthly_dung(plan)).join("\n")
+  var shortfalls = List<(F64, Text)>()
+  for i, (name, _, dung) in months {
+    kg = model_shortfall_feed(plan, tank_m3, i) else continue
+    shortfalls.push((F64(kg) / dung, "On {kg} kg it would still work in {name}, but miss demand."))
+  }
+
+  var warnings = model_warnings(plan, tank_m3, monthly_dung(plan))
+  if shortfalls.min_by(((multiple, _)) => multiple) is some((_, line)) { warnings.insert(0, line) }
+  expect lines[2..].join("\n") == warnings.join("\n")
 }
 
 fn check_against_model(plan: Plan) {
@@ -182,6 +213,21 @@ test "it agrees when dung and washing follow the seasons" (seed: Int) {
 
 test "it agrees when the gas is corrected" (seed: Int) {
   check_against_model(random_corrected_plan(seed))
+}
+
+test "it agrees on uneven years that reach every warning" {
+  var rng = random.new(1), reports = ""
+  for _ in 0..30 {
+    var plan = Plan { ..hardy_village(), gas_factor: 0.9 + 0.5 * rng.float() }
+    plan.feed.dung_kg_per_day = :by_month(List.filled_by(12, _ => 190.0 + 70.0 * rng.float()))
+    plan.temperatures_c = List.filled_by(12, _ => 18.0 + 26.0 * rng.float())
+    check_against_model(plan)
+    reports.add(write_report(plan, recommend(plan)))
+  }
+
+  for words in ["Gas is limited", "but miss demand", "Its feed rises", "A degree colder"] {
+    expect reports.contains(words)
+  }
 }
 
 test "it agrees on plans that reach every kind of row and conclusion" {
