@@ -44,7 +44,15 @@ pub fn is_gas_limited(plan: Plan, conditions: Conditions) -> Bool {
           < solution.methane_m3_per_day * plan.gas_factor)
   }
 
-  if plan.gas_factor <= 1.0 { return false }  // This saves solving the month again.
+  // This saves solving the month again.
+  if plan.gas_factor <= 1.0 {
+    proof small_factor_adds_no_gas(
+      find_outcome(plan, conditions).methane_m3_per_day(),
+      plan.gas_factor,
+    )
+    return false
+  }
+
   find_outcome(plan, conditions) is :working(solution)
     and solution.methane_m3_per_day * plan.gas_factor > most_methane_m3_per_day(plan, conditions)
 }
@@ -65,6 +73,10 @@ proof fn times_one(gas: F64, factor: F64) {
   require gas.is_finite(), factor == 1.0
 
   claim gas * factor == gas
+}
+
+proof fn small_factor_adds_no_gas(gas: F64, factor: GasFactor) {
+  claim if gas.is_finite() and gas >= 0.0 and factor <= 1.0 { gas * factor <= gas }
 }
 
 pub proof fn factor_leaves_the_chemistry(

@@ -79,7 +79,7 @@ pub fn find_feed_range(plan: Plan, tank_m3: F64, month: Month, slack: Slack) -> 
 
     conditions = conditions_on(plan, tank_m3, month, kg)
     if outpaces_methane_formers(plan, conditions, growth) {
-      proof no_more_good_feeds(plan, tank_m3, month, kg)
+      proof no_more_working_feeds(plan, tank_m3, month, kg)
       break
     }
 
@@ -118,9 +118,18 @@ pub fn find_shortfall_feed(plan: Plan, tank_m3: F64, month: Month) -> WholeFeed?
   demand = demand_m3_per_day(plan, month)
   growth = max_growth_of(plan, plan.temperature(month))
   for kg in 1..=max_feed_kg {
+    invariant every less in 1..kg {
+      if F64(less) > dung { not works_but_misses_demand(plan, tank_m3, month, less) }
+    }
+
     if F64(kg) <= dung { continue }
     conditions = conditions_on(plan, tank_m3, month, kg)
-    if outpaces_methane_formers(plan, conditions, growth) { break }
+    if outpaces_methane_formers(plan, conditions, growth) {
+      proof no_more_working_feeds(plan, tank_m3, month, kg)
+      break
+    }
+
+    proof stable_gas_decides(plan, tank_m3, month, kg)
     gas = find_stable_gas(plan, conditions, growth) else continue
     if corrected_gas(plan, conditions, gas) < demand { return kg }
   }

@@ -190,6 +190,11 @@ fn FeedMargin.is_tighter_than(self, other: FeedMargin) -> Bool {
 
 // Of several that are tied, this returns the earliest.
 fn tightest_margin(margins: [FeedMargin]) -> FeedMargin? {
+  claim (result is none) == margins.is_empty()
+  claim if result is some(chosen) {
+    any margin in margins { identical(margin, chosen) }
+  }
+
   var tightest = try margins.first()
   for margin in margins {
     if margin.is_tighter_than(tightest) { tightest = margin }
@@ -212,15 +217,26 @@ fn overfeeding_warning(plan: Plan, tank_m3: F64) -> Text {
     + "The plan feeds it {dung_kg} kg.\n"
 }
 
-// Names the month whose dung comes closest to leaving a working tank short of gas.
-fn shortfall_warning(plan: Plan, tank_m3: F64) -> Text {
+// Finds the month whose dung comes closest to leaving a working tank short of gas.
+fn nearest_shortfall(plan: Plan, tank_m3: F64) -> FeedMargin? {
+  // It gives a month with that month's own feed, unless no month has one.
+  claim if result is some(margin) {
+    find_shortfall_feed(plan, tank_m3, margin.month) is some(kg) and margin.limit_kg == F64(kg)
+  } else {
+    every month: Month { find_shortfall_feed(plan, tank_m3, month) is none }
+  }
+
   margins = Month.all.filter_map(month => {
     kg = try find_shortfall_feed(plan, tank_m3, month)
     FeedMargin { month, limit_kg: F64(kg), dung_kg: plan.dung_kg_per_day(month) }
   })
 
-  tightest = tightest_margin(margins) else return ""
-  "On {tightest.limit_kg} kg it would still work in {tightest.month.title}, but miss demand.\n"
+  tightest_margin(margins)
+}
+
+fn shortfall_warning(plan: Plan, tank_m3: F64) -> Text {
+  nearest = nearest_shortfall(plan, tank_m3) else return ""
+  "On {nearest.limit_kg} kg it would still work in {nearest.month.title}, but miss demand.\n"
 }
 
 fn fragility_warning(plan: Plan, conditions_for: fn(Month) -> Conditions) -> Text {
