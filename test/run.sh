@@ -17,6 +17,11 @@ sed "s/\[2, 6, 8, 10, 14\]/[$sizes]/" "$project/examples/village.json" | "$PROGR
 test "$(grep -c '^January ' out)" = 2000
 grep -q '^Recommended: 8.17 m³' out
 
+# The longest search for a feed that misses demand: this tank meets it on all of them, all year.
+sed 's/\[2, 6, 8, 10, 14\]/[100000]/' "$project/examples/village.json" | timeout 20 "$PROGRAM" - > out
+grep -q '^Recommended: 100000 m³' out
+test "$(grep -c 'but miss demand' out)" = 0
+
 code=0
 "$PROGRAM" missing 2> err || code=$?
 test "$code" = 2
