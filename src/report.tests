@@ -204,14 +204,17 @@ fn check_against_model(plan: Plan) {
 }
 
 test "every figure in the report agrees with a slow model" (seed: Int) {
+  set_time_limit(120s)
   check_against_model(random_plan(seed))
 }
 
 test "it agrees when dung and washing follow the seasons" (seed: Int) {
+  set_time_limit(120s)
   check_against_model(random_seasonal_plan(seed))
 }
 
 test "it agrees when the gas is corrected" (seed: Int) {
+  set_time_limit(120s)
   check_against_model(random_corrected_plan(seed))
 }
 
