@@ -1,25 +1,16 @@
-// The report that the adviser reads: a table for each tank, and then the recommendation.
+// The usual report: each tank's year on all of the plan's dung, and then the recommendation.
 import unicode
-import ./correction { is_gas_limited, promised_gas }
-import ./digester { Conditions, find_solutions, slurry_litres_per_day }
+import ./correction { promised_gas }
+import ./digester { slurry_litres_per_day }
 import ./feed_limit { FeedLimit, find_feed_limit }
 import ./feed_range { find_shortfall_feed }
-import ./hazards { is_stopped_by_a_degree, is_sudden_rise }
-import ./outcome { Outcome, find_outcome, is_fragile }
+import ./outcome { find_outcome, is_fragile }
 import ./plan { Month, Plan, distinct_sizes }
-import ./sizing { TankMonth, TankYear, assess_tank, conditions_in, demand_m3_per_day, heats_water }
-
-pub fn gas_legend(plan: Plan) -> Text {
-  units =
-    "Gas is methane, in m³ at 0 °C and one atmosphere. Only a stable solution's gas is counted."
-  if plan.gas_factor == 1.0 { return units }
-  "{units}\nEach month's gas is corrected by a factor of {plan.gas_factor}."
+import ./report_parts {
+  caveats, closing_warnings, gas_legend, gas_limit_note, month_names, names_outcome, size_text,
+  solutions_table, states_choice,
 }
-
-pub const caveats = """
-  A fragile month works, but could stay sour after a shock, or a start with too little seed.
-  Each month is taken as settled. While a tank cools or its feed rises, it can give less gas than shown.
-  """
+import ./sizing { TankMonth, TankYear, assess_tank, conditions_in, demand_m3_per_day, heats_water }
 
 fn legend(plan: Plan) -> Text {
   """
@@ -28,8 +19,6 @@ fn legend(plan: Plan) -> Text {
     {caveats}
     """
 }
-
-pub fn size_text(tank_m3: F64) -> Text { "{tank_m3} m³" }
 
 // This rounds down, so that the printed feed isn't one that sours the tank.
 fn feed_text(kg_per_day: F64) -> Text { (kg_per_day - kg_per_day % 0.1).to_fixed(1) }
@@ -40,15 +29,6 @@ fn limit_text(limit: FeedLimit) -> Text {
     :washes_out_above(feed) => "{feed_text(feed)} (washes out)"
     :never_works => "never works"
     :unsolved => "unsolved"
-  }
-}
-
-pub spec fn names_outcome(word: Str, outcome: Outcome) -> Bool {
-  match outcome {
-    :working(_) => word == "working"
-    :sour => word == "sour"
-    :washed_out => word == "washed out"
-    :unsolved => word == "unsolved"
   }
 }
 
@@ -147,38 +127,6 @@ fn tank_section(plan: Plan, tank: TankYear) -> Text {
     + gas_limit_note(plan, month => conditions_in(plan, tank.tank_m3, month))
 }
 
-// Every steady solution behind a tank's labels, including those that don't count. Their gas is the
-// model's own.
-pub fn solutions_table(plan: Plan, tank_m3: F64, conditions_for: fn(Month) -> Conditions) -> Text {
-  var rows: List<List<Text>> = [
-    ["Month", "Undigested", "Acid formers", "Acids", "Methane formers", "Gas/day", "Stability"],
-  ]
-  for month in Month.all {
-    for solution in find_solutions(plan, conditions_for(month)) {
-      rows.push([
-        month.title,
-        solution.acid_formers.food.to_fixed(3),
-        solution.acid_formers.cells.to_fixed(3),
-        solution.methane_formers.food.to_fixed(3),
-        solution.methane_formers.cells.to_fixed(3),
-        solution.methane_m3_per_day.to_fixed(2),
-        solution.stability.name,
-      ])
-    }
-  }
-
-  "The steady solutions for {size_text(tank_m3)}, with concentrations in grams of COD per litre:\n"
-    + unicode.format_table(rows, [:left, :right, :right, :right, :right, :right])
-}
-
-fn month_names(months: [Month]) -> Text { months.map(month => month.title).join(", ") }
-
-pub fn gas_limit_note(plan: Plan, conditions_for: fn(Month) -> Conditions) -> Text {
-  limited = Month.all.filter(month => is_gas_limited(plan, conditions_for(month)))
-  if limited.is_empty() { return "" }
-  "Gas is limited to what the feed holds in {month_names(limited)}.\n"
-}
-
 data FeedMargin { month: Month, limit_kg: F64, dung_kg: F64 }
 
 // The limit is a smaller multiple of the dung than the other's is. Rounding mustn't make a tie of
@@ -237,44 +185,6 @@ fn nearest_shortfall(plan: Plan, tank_m3: F64) -> FeedMargin? {
 fn shortfall_warning(plan: Plan, tank_m3: F64) -> Text {
   nearest = nearest_shortfall(plan, tank_m3) else return ""
   "On {nearest.limit_kg} kg it would still work in {nearest.month.title}, but miss demand.\n"
-}
-
-fn fragility_warning(plan: Plan, conditions_for: fn(Month) -> Conditions) -> Text {
-  fragile = Month.all.filter(month => is_fragile(plan, conditions_for(month)))
-  if fragile.is_empty() { "" } else { "It is fragile in {month_names(fragile)}.\n" }
-}
-
-fn rising_feed_warning(conditions_for: fn(Month) -> Conditions) -> Text {
-  rising = Month.all.filter(month => {
-    (before, after) = (conditions_for(month.previous()), conditions_for(month))
-    is_sudden_rise(before.dung_kg_per_day, after.dung_kg_per_day)
-  })
-
-  if rising.is_empty() { return "" }
-  "Its feed rises by more than a quarter in {month_names(rising)}. "
-    + "A sudden rise can sour it, so build up slowly.\n"
-}
-
-fn weather_warning(plan: Plan, conditions_for: fn(Month) -> Conditions) -> Text {
-  stopped = Month.all.filter(month => is_stopped_by_a_degree(plan, conditions_for(month)))
-  if stopped.is_empty() { return "" }
-  "A degree colder or warmer would stop it in {month_names(stopped)}.\n"
-}
-
-// Both reports end with these, for the recommended tank.
-pub fn closing_warnings(plan: Plan, conditions_for: fn(Month) -> Conditions) -> Text {
-  fragility_warning(plan, conditions_for)
-    + rising_feed_warning(conditions_for)
-    + weather_warning(plan, conditions_for)
-}
-
-// The text begins by recommending this size, or by saying that none is recommended.
-pub spec fn states_choice(text: [u8], recommended_m3: F64?) -> Bool {
-  if recommended_m3 is some(size) {
-    text.starts_with("Recommended: {size_text(size)},")
-  } else {
-    text.starts_with("No tank is recommended,")
-  }
 }
 
 fn recommendation(plan: Plan, tank_m3: F64) -> Text {

@@ -3,7 +3,7 @@ import unicode
 import ./feed_range { Slack }
 import ./outcome { is_fragile }
 import ./plan { Month, Plan }
-import ./report {
+import ./report_parts {
   caveats, closing_warnings, gas_legend, gas_limit_note, names_outcome, size_text, solutions_table,
   states_choice,
 }

@@ -1,0 +1,100 @@
+// What the usual report and the schedule's have in common.
+import unicode
+import ./correction { is_gas_limited }
+import ./digester { Conditions, find_solutions }
+import ./hazards { is_stopped_by_a_degree, is_sudden_rise }
+import ./outcome { Outcome, is_fragile }
+import ./plan { Month, Plan }
+
+pub fn gas_legend(plan: Plan) -> Text {
+  units =
+    "Gas is methane, in m³ at 0 °C and one atmosphere. Only a stable solution's gas is counted."
+  if plan.gas_factor == 1.0 { return units }
+  "{units}\nEach month's gas is corrected by a factor of {plan.gas_factor}."
+}
+
+pub const caveats = """
+  A fragile month works, but could stay sour after a shock, or a start with too little seed.
+  Each month is taken as settled. While a tank cools or its feed rises, it can give less gas than shown.
+  """
+
+pub fn size_text(tank_m3: F64) -> Text { "{tank_m3} m³" }
+
+pub spec fn names_outcome(word: Str, outcome: Outcome) -> Bool {
+  match outcome {
+    :working(_) => word == "working"
+    :sour => word == "sour"
+    :washed_out => word == "washed out"
+    :unsolved => word == "unsolved"
+  }
+}
+
+// Every steady solution behind a tank's labels, including those that don't count. Their gas is the
+// model's own.
+pub fn solutions_table(plan: Plan, tank_m3: F64, conditions_for: fn(Month) -> Conditions) -> Text {
+  var rows: List<List<Text>> = [
+    ["Month", "Undigested", "Acid formers", "Acids", "Methane formers", "Gas/day", "Stability"],
+  ]
+  for month in Month.all {
+    for solution in find_solutions(plan, conditions_for(month)) {
+      rows.push([
+        month.title,
+        solution.acid_formers.food.to_fixed(3),
+        solution.acid_formers.cells.to_fixed(3),
+        solution.methane_formers.food.to_fixed(3),
+        solution.methane_formers.cells.to_fixed(3),
+        solution.methane_m3_per_day.to_fixed(2),
+        solution.stability.name,
+      ])
+    }
+  }
+
+  "The steady solutions for {size_text(tank_m3)}, with concentrations in grams of COD per litre:\n"
+    + unicode.format_table(rows, [:left, :right, :right, :right, :right, :right])
+}
+
+pub fn month_names(months: [Month]) -> Text { months.map(month => month.title).join(", ") }
+
+pub fn gas_limit_note(plan: Plan, conditions_for: fn(Month) -> Conditions) -> Text {
+  limited = Month.all.filter(month => is_gas_limited(plan, conditions_for(month)))
+  if limited.is_empty() { return "" }
+  "Gas is limited to what the feed holds in {month_names(limited)}.\n"
+}
+
+fn fragility_warning(plan: Plan, conditions_for: fn(Month) -> Conditions) -> Text {
+  fragile = Month.all.filter(month => is_fragile(plan, conditions_for(month)))
+  if fragile.is_empty() { "" } else { "It is fragile in {month_names(fragile)}.\n" }
+}
+
+fn rising_feed_warning(conditions_for: fn(Month) -> Conditions) -> Text {
+  rising = Month.all.filter(month => {
+    (before, after) = (conditions_for(month.previous()), conditions_for(month))
+    is_sudden_rise(before.dung_kg_per_day, after.dung_kg_per_day)
+  })
+
+  if rising.is_empty() { return "" }
+  "Its feed rises by more than a quarter in {month_names(rising)}. "
+    + "A sudden rise can sour it, so build up slowly.\n"
+}
+
+fn weather_warning(plan: Plan, conditions_for: fn(Month) -> Conditions) -> Text {
+  stopped = Month.all.filter(month => is_stopped_by_a_degree(plan, conditions_for(month)))
+  if stopped.is_empty() { return "" }
+  "A degree colder or warmer would stop it in {month_names(stopped)}.\n"
+}
+
+// Both reports end with these, for the recommended tank.
+pub fn closing_warnings(plan: Plan, conditions_for: fn(Month) -> Conditions) -> Text {
+  fragility_warning(plan, conditions_for)
+    + rising_feed_warning(conditions_for)
+    + weather_warning(plan, conditions_for)
+}
+
+// The text begins by recommending this size, or by saying that none is recommended.
+pub spec fn states_choice(text: [u8], recommended_m3: F64?) -> Bool {
+  if recommended_m3 is some(size) {
+    text.starts_with("Recommended: {size_text(size)},")
+  } else {
+    text.starts_with("No tank is recommended,")
+  }
+}
