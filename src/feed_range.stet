@@ -103,7 +103,7 @@ pub spec fn works_but_misses_demand(plan: Plan, tank_m3: F64, month: Month, kg: 
 }
 
 // Returns the smallest whole feed above the month's dung on which it works, but misses demand.
-pub fn find_shortfall_feed(plan: Plan, tank_m3: F64, month: Month) -> WholeFeed? {
+pub fn find_feed_that_misses_demand(plan: Plan, tank_m3: F64, month: Month) -> WholeFeed? {
   claim if result is some(kg) {
     F64(kg) > plan.dung_kg_per_day(month) and works_but_misses_demand(plan, tank_m3, month, kg)
   }

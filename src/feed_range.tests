@@ -70,14 +70,14 @@ test "the feed that misses demand is the first above the dung, even if later one
   (dung, expected) =
     each((284.0, some(348)), (347.9, some(348)), (348.0, some(349)), (938.0, none), (1e300, none))
   plan.feed.dung_kg_per_day = :all_year(dung)
-  expect find_shortfall_feed(plan, 10.0, :january) == expected
+  expect find_feed_that_misses_demand(plan, 10.0, :january) == expected
 }
 
 test "an unsolved feed isn't the one that misses demand, and doesn't end the search" {
   var plan = two_humped_village()
   plan.acid_formers.half_saturation_g_per_l = 40.0
   plan.feed.dung_kg_per_day = :all_year(274.0)
-  expect find_shortfall_feed(plan, 10.0, :january) == 276
+  expect find_feed_that_misses_demand(plan, 10.0, :january) == 276
 }
 
 test "the feed that misses demand is at most 100,000 kg" {
@@ -85,5 +85,5 @@ test "the feed that misses demand is at most 100,000 kg" {
   plan.wash_water.litres_per_day = :all_year(1e9)
   (dung, expected) = each((99_999.5, some(100_000)), (100_000.0, none))
   plan.feed.dung_kg_per_day = :all_year(dung)
-  expect find_shortfall_feed(plan, 1000.0, :january) == expected
+  expect find_feed_that_misses_demand(plan, 1000.0, :january) == expected
 }

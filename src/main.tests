@@ -269,14 +269,14 @@ test "a hot month is warned of too, and so is a rise from December to January" w
   })
 }
 
-const shortfall_report: [u8] = embed "../test/shortfall.out"
+const missed_demand_report: [u8] = embed "../test/missed_demand.out"
 const every_warning_report: [u8] = embed "../test/every_warning.out"
 
 test "the report gives the feed on which a working tank would miss demand" with scenarios {
   source = with_sizes("[8]").replace(`"max_growth_per_day": 0.35`, `"max_growth_per_day": 1`)
   with_tool(() => {
     expect run_command("-", input: source)
-      == CommandResult { stdout: shortfall_report.utf8_lossy() }
+      == CommandResult { stdout: missed_demand_report.utf8_lossy() }
   })
 }
 

@@ -107,7 +107,7 @@ pub fn model_feed_range(
 }
 
 // Returns the first whole feed above the month's dung on which the tank works but misses demand.
-pub fn model_shortfall_feed(plan: Plan, tank_m3: F64, month: Int) -> Int? {
+pub fn model_feed_that_misses_demand(plan: Plan, tank_m3: F64, month: Int) -> Int? {
   celsius = plan.temperatures_c[month]
   dung = try model_figure(plan.feed.dung_kg_per_day, month).floor().to_int()
   for kg in dung + 1..=100_000 {

@@ -3,7 +3,7 @@ import unicode
 import ./correction { promised_gas }
 import ./digester { slurry_litres_per_day }
 import ./feed_limit { FeedLimit, find_feed_limit }
-import ./feed_range { find_shortfall_feed }
+import ./hazards { nearest_feed_that_misses_demand, nearest_souring_feed }
 import ./outcome { find_outcome, is_fragile }
 import ./plan { Month, Plan, distinct_sizes }
 import ./report_parts {
@@ -127,72 +127,26 @@ fn tank_section(plan: Plan, tank: TankYear) -> Text {
     + gas_limit_note(plan, month => conditions_in(plan, tank.tank_m3, month))
 }
 
-data FeedMargin { month: Month, limit_kg: F64, dung_kg: F64 }
-
-// The limit is a smaller multiple of the dung than the other's is. Rounding mustn't make a tie of
-// two limits for the same dung, nor break one between months whose dung differs.
-fn FeedMargin.is_tighter_than(self, other: FeedMargin) -> Bool {
-  if @dung_kg == other.dung_kg { return @limit_kg < other.limit_kg }
-  @limit_kg / @dung_kg < other.limit_kg / other.dung_kg * (1.0 - 1e-12)
+fn souring_warning(plan: Plan, tank_m3: F64) -> Text {
+  match nearest_souring_feed(plan, tank_m3) {
+    :unsolved(month) => "Its feed limit in {month.title} is unsolved.\n"
+    :found(souring) =>
+      "More than {feed_text(souring.kg)} kg of dung a day would stop it in {souring.month.title}. "
+        + "The plan feeds it {plan.dung_kg_per_day(souring.month)} kg.\n"
+  }
 }
 
-// Of several that are tied, this returns the earliest.
-fn tightest_margin(margins: [FeedMargin]) -> FeedMargin? {
-  claim (result is none) == margins.is_empty()
-  claim if result is some(chosen) {
-    any margin in margins { identical(margin, chosen) }
-  }
-
-  var tightest = try margins.first()
-  for margin in margins {
-    if margin.is_tighter_than(tightest) { tightest = margin }
-  }
-
-  tightest
-}
-
-// Names the month whose dung comes closest to stopping the tank.
-fn overfeeding_warning(plan: Plan, tank_m3: F64) -> Text {
-  var margins = List<FeedMargin>()
-  for month in Month.all {
-    limit = find_feed_limit(plan, tank_m3, plan.temperature(month))
-    limit_kg = limit.kg_per_day() else return "Its feed limit in {month.title} is unsolved.\n"
-    margins.push(FeedMargin { month, limit_kg, dung_kg: plan.dung_kg_per_day(month) })
-  }
-
-  FeedMargin { month, limit_kg, dung_kg } = tightest_margin(margins) else panic("a year has months")
-  "More than {feed_text(limit_kg)} kg of dung a day would stop it in {month.title}. "
-    + "The plan feeds it {dung_kg} kg.\n"
-}
-
-// Finds the month whose dung comes closest to leaving a working tank short of gas.
-fn nearest_shortfall(plan: Plan, tank_m3: F64) -> FeedMargin? {
-  // It gives a month with that month's own feed, unless no month has one.
-  claim if result is some(margin) {
-    find_shortfall_feed(plan, tank_m3, margin.month) is some(kg) and margin.limit_kg == F64(kg)
-  } else {
-    every month: Month { find_shortfall_feed(plan, tank_m3, month) is none }
-  }
-
-  margins = Month.all.filter_map(month => {
-    kg = try find_shortfall_feed(plan, tank_m3, month)
-    FeedMargin { month, limit_kg: F64(kg), dung_kg: plan.dung_kg_per_day(month) }
-  })
-
-  tightest_margin(margins)
-}
-
-fn shortfall_warning(plan: Plan, tank_m3: F64) -> Text {
-  nearest = nearest_shortfall(plan, tank_m3) else return ""
-  "On {nearest.limit_kg} kg it would still work in {nearest.month.title}, but miss demand.\n"
+fn missed_demand_warning(plan: Plan, tank_m3: F64) -> Text {
+  feed = nearest_feed_that_misses_demand(plan, tank_m3) else return ""
+  "On {feed.kg} kg it would still work in {feed.month.title}, but miss demand.\n"
 }
 
 fn recommendation(plan: Plan, tank_m3: F64) -> Text {
   claim states_choice(result, tank_m3)
 
   "Recommended: {size_text(tank_m3)}, the smallest listed size that meets demand in every month.\n"
-    + overfeeding_warning(plan, tank_m3)
-    + shortfall_warning(plan, tank_m3)
+    + souring_warning(plan, tank_m3)
+    + missed_demand_warning(plan, tank_m3)
     + closing_warnings(plan, month => conditions_in(plan, tank_m3, month))
 }
 

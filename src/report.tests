@@ -1,6 +1,8 @@
 import random
+import ./feed_range { find_feed_that_misses_demand }
 import ./model {
-  model_demand, model_figure, model_footnotes, model_month, model_shortfall_feed, model_warnings,
+  model_demand, model_figure, model_footnotes, model_month, model_feed_that_misses_demand,
+  model_warnings,
 }
 import ./plan { Positive }
 import ./samples { TippingTank, random_corrected_plan, random_plan, random_seasonal_plan, village }
@@ -15,7 +17,7 @@ test "a feed limit is rounded down" {
 test "the warning names the month with the lowest limit, which may be a hot one" {
   var plan = village()
   plan.temperatures_c[4] = 44.0  // Growth is a tenth of its best: 5,000 × (0.0223544 - 0.01) kg.
-  expect overfeeding_warning(plan, 10.0)
+  expect souring_warning(plan, 10.0)
     == "More than 61.7 kg of dung a day would stop it in May. The plan feeds it 200 kg.\n"
 }
 
@@ -28,14 +30,14 @@ test "the warning names the earliest of the months whose limits are the same mul
   plan.temperatures_c[hot_month] = 35.0 + degrees
   dung[hot_month] = 200.0 - 20.0 * degrees
   plan.feed.dung_kg_per_day = :by_month(dung)
-  expect overfeeding_warning(plan, 10.0).ends_with("in January. The plan feeds it {dung[0]} kg.\n")
+  expect souring_warning(plan, 10.0).ends_with("in January. The plan feeds it {dung[0]} kg.\n")
 }
 
 test "with one figure for dung it names the lowest limit, even if the multiples overflow" {
   var plan = village()
   plan.temperatures_c[4] = 44.0
   plan.feed.dung_kg_per_day = :all_year(1e-308)
-  expect overfeeding_warning(plan, 10.0).contains("would stop it in May.")
+  expect souring_warning(plan, 10.0).contains("would stop it in May.")
 }
 
 test "the days that slurry is held are a range only if its ends print differently" {
@@ -47,7 +49,7 @@ test "the days that slurry is held are a range only if its ends print differentl
 }
 
 test "the warning gives no figure if a month's limit is unknown" {
-  expect overfeeding_warning(village(), 1e308) == "Its feed limit in January is unsolved.\n"
+  expect souring_warning(village(), 1e308) == "Its feed limit in January is unsolved.\n"
 }
 
 // These methane formers outlast the acid formers, so gas runs short well before the tank stops.
@@ -61,12 +63,12 @@ test "the feed that misses demand is named for the earliest of the months that t
   var plan = hardy_village(), dung: List<Positive> = List.filled(12, 200.0)
   share = F64(each(80..=99)) / 100.0
   for month in [Month.january, each(Month.february, Month.december)] {
-    kg = find_shortfall_feed(plan, 8.0, month) else panic("each month has one")
+    kg = find_feed_that_misses_demand(plan, 8.0, month) else panic("each month has one")
     dung[Int(month)] = F64(kg) * share
   }
 
   plan.feed.dung_kg_per_day = :by_month(dung)
-  expect shortfall_warning(plan, 8.0)
+  expect missed_demand_warning(plan, 8.0)
     == "On 262 kg it would still work in January, but miss demand.\n"
 }
 
@@ -174,14 +176,14 @@ fn check_recommendation(plan: Plan, tank_m3: F64, year: PrintedYear, lines: [Str
         == "More than {feed.to_fixed(1)} kg of dung a day would stop it in {name}. The plan feeds it {dung} kg."
   })
 
-  var shortfalls = List<(F64, Text)>()
+  var misses = List<(F64, Text)>()
   for i, (name, _, dung) in months {
-    kg = model_shortfall_feed(plan, tank_m3, i) else continue
-    shortfalls.push((F64(kg) / dung, "On {kg} kg it would still work in {name}, but miss demand."))
+    kg = model_feed_that_misses_demand(plan, tank_m3, i) else continue
+    misses.push((F64(kg) / dung, "On {kg} kg it would still work in {name}, but miss demand."))
   }
 
   var warnings = model_warnings(plan, tank_m3, monthly_dung(plan))
-  if shortfalls.min_by(((multiple, _)) => multiple) is some((_, line)) { warnings.insert(0, line) }
+  if misses.min_by(((multiple, _)) => multiple) is some((_, line)) { warnings.insert(0, line) }
   expect lines[2..].join("\n") == warnings.join("\n")
 }
 

@@ -125,8 +125,7 @@ fn recommendation(plan: Plan, tank: Schedule) -> Text {
     + closing_warnings(plan, month => tank.conditions_in(month))
 }
 
-// Says why a month isn't met.
-fn shortfall(plan: Plan, entry: ScheduledMonth) -> Text {
+fn why_not_met(plan: Plan, entry: ScheduledMonth) -> Text {
   range = entry.range else return "has no feed that will do in {entry.month.title}"
   "needs {range.feed} kg of dung a day in {entry.month.title}, "
     + "and has {plan.dung_kg_per_day(entry.month)} kg"
@@ -137,7 +136,7 @@ fn refusal(plan: Plan, largest: Schedule) -> Text {
 
   lines = largest.months
     .filter(entry => not entry.is_met)
-    .map(entry => "The largest, {size_text(largest.tank_m3)}, {shortfall(plan, entry)}.\n")
+    .map(entry => "The largest, {size_text(largest.tank_m3)}, {why_not_met(plan, entry)}.\n")
   "No tank is recommended, since none of the listed sizes can be fed to meet demand in every month.\n"
     + lines.join("")
 }

@@ -12,7 +12,7 @@ data ModelSchedule {
   rows: List<Text> = [],
   feeds: List<F64> = [],
   stable_gas: List<Text> = [],
-  shortfalls: List<Text> = [],
+  unmet: List<Text> = [],
 }
 
 fn model_schedule(plan: Plan, tank_m3: F64, slack: Slack) -> ModelSchedule {
@@ -25,12 +25,12 @@ fn model_schedule(plan: Plan, tank_m3: F64, slack: Slack) -> ModelSchedule {
     if model_feed_range(plan, tank_m3, celsius, demand, slack) is some((feed, least, most)) {
       feeds = "{feed} {least} {most}"
       if F64(feed) > dung {
-        year.shortfalls.push("needs {feed} kg of dung a day in {name}, and has {dung} kg.")
+        year.unmet.push("needs {feed} kg of dung a day in {name}, and has {dung} kg.")
       } else {
         (fed, verdict) = (F64(feed), "yes")
       }
     } else {
-      year.shortfalls.push("has no feed that will do in {name}.")
+      year.unmet.push("has no feed that will do in {name}.")
     }
 
     year.feeds.push(fed)
@@ -59,20 +59,20 @@ fn check_against_model(plan: Plan, slack: Slack) -> Text {
   expect sections.size == 2 * sizes.size + 2
   for i, year in years {
     expect sections[2 * i][0]
-      == "{sizes[i]} m³ can be fed to meet demand in {12 - year.shortfalls.size} of 12 months."
+      == "{sizes[i]} m³ can be fed to meet demand in {12 - year.unmet.size} of 12 months."
     expect sections[2 * i][2..] == year.rows + model_footnotes(plan, sizes[i], year.feeds)
     stable = sections[2 * i + 1].filter(line => line.ends_with(" stable"))
     expect stable.map(line => "{line.cut(' ').0} {line.words().list()[5]}") == year.stable_gas
   }
 
   ending = sections[sections.size - 1]
-  if years.find_where(year => year.shortfalls.is_empty()) is some(i) {
+  if years.find_where(year => year.unmet.is_empty()) is some(i) {
     expect ending[0].starts_with("Recommended: {sizes[i]} m³,")
     expect ending[1..] == model_warnings(plan, sizes[i], years[i].feeds)
   } else {
     last = sizes.size - 1
     expect ending[0].starts_with("No tank is recommended,")
-    expect ending[1..] == years[last].shortfalls.map(why => "The largest, {sizes[last]} m³, {why}")
+    expect ending[1..] == years[last].unmet.map(why => "The largest, {sizes[last]} m³, {why}")
   }
 
   report
