@@ -6,7 +6,7 @@ import ./digester {
 }
 import ./outcome { find_outcome }
 import ./plan { Month, Plan }
-import ./sizing { demand_m3_per_day }
+import ./tank_year { demand_m3_per_day }
 
 part proofs/feed_range
 

@@ -10,7 +10,8 @@ import ./report_parts {
   caveats, closing_warnings, gas_legend, gas_limit_note, month_names, names_outcome, size_text,
   solutions_table, states_choice,
 }
-import ./sizing { TankMonth, TankYear, assess_tank, conditions_in, demand_m3_per_day, heats_water }
+import ./sizing { assess_tank, conditions_in, heats_water, is_assessed_on_all_dung }
+import ./tank_year { TankMonth, TankYear, demand_m3_per_day }
 
 fn legend(plan: Plan) -> Text {
   """
@@ -50,9 +51,11 @@ spec fn is_row_for(row: [Text], plan: Plan, tank_m3: F64, month: Month) -> Bool 
 }
 
 fn month_row(plan: Plan, tank_m3: F64, entry: TankMonth) -> List<Text> {
-  claim if entry.is_assessed(plan, tank_m3) { is_row_for(result, plan, tank_m3, entry.month) }
+  claim if is_assessed_on_all_dung(plan, tank_m3, entry) {
+    is_row_for(result, plan, tank_m3, entry.month)
+  }
 
-  conditions = conditions_in(plan, tank_m3, entry.month)
+  conditions = entry.conditions
   gas = entry.gas_m3_per_day
   [
     entry.month.title,
@@ -72,8 +75,8 @@ fn year_rows(plan: Plan, tank: TankYear) -> List<List<Text>> {
   claim result.size == 13
   claim result[0]
     == ["Month", "°C", "State", "Gas/month", "Gas/day", "Demand/day", "Met", "Sours above"]
-  claim if tank.is_assessed(plan) {
-    every month: Month {
+  claim every month: Month {
+    if is_assessed_on_all_dung(plan, tank.tank_m3, tank.months[Int(month)]) {
       is_row_for(result[1 + Int(month)], plan, tank.tank_m3, month)
     }
   }
@@ -120,11 +123,11 @@ fn tank_section(plan: Plan, tank: TankYear) -> Text {
   claim result
     == year_heading(plan, tank)
       + unicode.format_table(year_rows(plan, tank), year_columns)
-      + gas_limit_note(plan, month => conditions_in(plan, tank.tank_m3, month))
+      + gas_limit_note(plan, tank)
 
   year_heading(plan, tank)
     + unicode.format_table(year_rows(plan, tank), year_columns)
-    + gas_limit_note(plan, month => conditions_in(plan, tank.tank_m3, month))
+    + gas_limit_note(plan, tank)
 }
 
 fn souring_warning(plan: Plan, tank_m3: F64) -> Text {
@@ -147,13 +150,13 @@ fn recommendation(plan: Plan, tank_m3: F64) -> Text {
   "Recommended: {size_text(tank_m3)}, the smallest listed size that meets demand in every month.\n"
     + souring_warning(plan, tank_m3)
     + missed_demand_warning(plan, tank_m3)
-    + closing_warnings(plan, month => conditions_in(plan, tank_m3, month))
+    + closing_warnings(plan, assess_tank(plan, tank_m3))
 }
 
 fn refusal(largest: TankYear) -> Text {
   claim states_choice(result, none)
 
-  short = largest.months.filter(entry => not entry.meets_demand()).map(entry => entry.month)
+  short = largest.months_where(entry => not entry.meets_demand())
   months = if short.size == 12 { "any month" } else { month_names(short) }
   "No tank is recommended, since none of the listed sizes meets demand in every month.\n"
     + "The largest, {size_text(largest.tank_m3)}, doesn't in {months}.\n"
@@ -166,10 +169,9 @@ fn tank_text(plan: Plan, tank_m3: F64, shows_solutions: Bool) -> Text {
     result == tank_section(plan, assess_tank(plan, tank_m3)) + "\n"
   }
 
-  var text = tank_section(plan, assess_tank(plan, tank_m3)) + "\n"
-  if shows_solutions {
-    text.add(solutions_table(plan, tank_m3, month => conditions_in(plan, tank_m3, month)) + "\n")
-  }
+  tank = assess_tank(plan, tank_m3)
+  var text = tank_section(plan, tank) + "\n"
+  if shows_solutions { text.add(solutions_table(plan, tank) + "\n") }
 
   text
 }

@@ -1,10 +1,11 @@
 // What the usual report and the schedule's have in common.
 import unicode
 import ./correction { is_gas_limited }
-import ./digester { Conditions, find_solutions }
+import ./digester { find_solutions }
 import ./hazards { is_stopped_by_a_degree, is_sudden_rise }
 import ./outcome { Outcome, is_fragile }
 import ./plan { Month, Plan }
+import ./tank_year { TankYear }
 
 pub fn gas_legend(plan: Plan) -> Text {
   units =
@@ -31,14 +32,14 @@ pub spec fn names_outcome(word: Str, outcome: Outcome) -> Bool {
 
 // Every steady solution behind a tank's labels, including those that don't count. Their gas is the
 // model's own.
-pub fn solutions_table(plan: Plan, tank_m3: F64, conditions_for: fn(Month) -> Conditions) -> Text {
+pub fn solutions_table(plan: Plan, year: TankYear) -> Text {
   var rows: List<List<Text>> = [
     ["Month", "Undigested", "Acid formers", "Acids", "Methane formers", "Gas/day", "Stability"],
   ]
-  for month in Month.all {
-    for solution in find_solutions(plan, conditions_for(month)) {
+  for entry in year.months {
+    for solution in find_solutions(plan, entry.conditions) {
       rows.push([
-        month.title,
+        entry.month.title,
         solution.acid_formers.food.to_fixed(3),
         solution.acid_formers.cells.to_fixed(3),
         solution.methane_formers.food.to_fixed(3),
@@ -49,27 +50,26 @@ pub fn solutions_table(plan: Plan, tank_m3: F64, conditions_for: fn(Month) -> Co
     }
   }
 
-  "The steady solutions for {size_text(tank_m3)}, with concentrations in grams of COD per litre:\n"
+  "The steady solutions for {size_text(year.tank_m3)}, with concentrations in grams of COD per litre:\n"
     + unicode.format_table(rows, [:left, :right, :right, :right, :right, :right])
 }
 
 pub fn month_names(months: [Month]) -> Text { months.map(month => month.title).join(", ") }
 
-pub fn gas_limit_note(plan: Plan, conditions_for: fn(Month) -> Conditions) -> Text {
-  limited = Month.all.filter(month => is_gas_limited(plan, conditions_for(month)))
+pub fn gas_limit_note(plan: Plan, year: TankYear) -> Text {
+  limited = year.months_where(entry => is_gas_limited(plan, entry.conditions))
   if limited.is_empty() { return "" }
   "Gas is limited to what the feed holds in {month_names(limited)}.\n"
 }
 
-fn fragility_warning(plan: Plan, conditions_for: fn(Month) -> Conditions) -> Text {
-  fragile = Month.all.filter(month => is_fragile(plan, conditions_for(month)))
+fn fragility_warning(plan: Plan, year: TankYear) -> Text {
+  fragile = year.months_where(entry => is_fragile(plan, entry.conditions))
   if fragile.is_empty() { "" } else { "It is fragile in {month_names(fragile)}.\n" }
 }
 
-fn rising_feed_warning(conditions_for: fn(Month) -> Conditions) -> Text {
+fn rising_feed_warning(year: TankYear) -> Text {
   rising = Month.all.filter(month => {
-    (before, after) = (conditions_for(month.previous()), conditions_for(month))
-    is_sudden_rise(before.dung_kg_per_day, after.dung_kg_per_day)
+    is_sudden_rise(year.feed_kg(month.previous()), year.feed_kg(month))
   })
 
   if rising.is_empty() { return "" }
@@ -77,17 +77,15 @@ fn rising_feed_warning(conditions_for: fn(Month) -> Conditions) -> Text {
     + "A sudden rise can sour it, so build up slowly.\n"
 }
 
-fn weather_warning(plan: Plan, conditions_for: fn(Month) -> Conditions) -> Text {
-  stopped = Month.all.filter(month => is_stopped_by_a_degree(plan, conditions_for(month)))
+fn weather_warning(plan: Plan, year: TankYear) -> Text {
+  stopped = year.months_where(entry => is_stopped_by_a_degree(plan, entry.conditions))
   if stopped.is_empty() { return "" }
   "A degree colder or warmer would stop it in {month_names(stopped)}.\n"
 }
 
 // Both reports end with these, for the recommended tank.
-pub fn closing_warnings(plan: Plan, conditions_for: fn(Month) -> Conditions) -> Text {
-  fragility_warning(plan, conditions_for)
-    + rising_feed_warning(conditions_for)
-    + weather_warning(plan, conditions_for)
+pub fn closing_warnings(plan: Plan, year: TankYear) -> Text {
+  fragility_warning(plan, year) + rising_feed_warning(year) + weather_warning(plan, year)
 }
 
 // The text begins by recommending this size, or by saying that none is recommended.

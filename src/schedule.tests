@@ -11,20 +11,22 @@ fn with_january_dung(kg: Positive) -> Plan {
 
 test "a month is met if it has the dung for its feed, and is otherwise given all that it has" {
   (dung, is_met, fed) = each((171.9, false, 171.9), (172.0, true, 172.0), (400.0, true, 172.0))
-  january = schedule_month(with_january_dung(dung), 10.0, :january, 10)
-  expect january.range?.feed == 172
-  expect january.is_met == is_met and january.conditions.dung_kg_per_day == fed
+  tank = schedule_tank(with_january_dung(dung), 10.0, 10)
+  (feeding, january) = (tank.feedings[0], tank.year.months[0])
+  expect feeding.range?.feed == 172
+  expect feeding.is_met == is_met and january.conditions.dung_kg_per_day == fed
   expect january.outcome is :working(_)
 }
 
 test "a month with no feed is labeled by what all of its dung would do" {
-  january = schedule_month(with_january_dung(400.0), 8.0, :january, 10)
-  expect january.range is none and not january.is_met and january.outcome == :washed_out
+  tank = schedule_tank(with_january_dung(400.0), 8.0, 10)
+  (feeding, january) = (tank.feedings[0], tank.year.months[0])
+  expect feeding.range is none and not feeding.is_met and january.outcome == :washed_out
 }
 
 test "the smallest tank that's met in every month is recommended" {
   (dung, expected) = each((400.0, some(10.0)), (171.0, some(14.0)), (158.0, none))
   schedules = schedule_tanks(with_january_dung(dung), 10)
-  expect schedules.tanks.map(tank => tank.tank_m3) == [8.0, 10.0, 14.0]
-  expect schedules.recommended()?.tank_m3 == expected
+  expect schedules.tanks.map(tank => tank.year.tank_m3) == [8.0, 10.0, 14.0]
+  expect schedules.recommended()?.year.tank_m3 == expected
 }

@@ -7,8 +7,8 @@ import ./report_parts {
   caveats, closing_warnings, gas_legend, gas_limit_note, names_outcome, size_text, solutions_table,
   states_choice,
 }
-import ./schedule { Schedule, ScheduledMonth, Schedules }
-import ./sizing { demand_m3_per_day }
+import ./schedule { Feeding, Schedule, Schedules }
+import ./tank_year { TankMonth, demand_m3_per_day }
 
 fn legend(plan: Plan, slack: Slack) -> Text {
   """
@@ -20,9 +20,9 @@ fn legend(plan: Plan, slack: Slack) -> Text {
 }
 
 // The row's cells say what was proved of this month.
-spec fn is_row_for(row: [Text], plan: Plan, entry: ScheduledMonth) -> Bool {
+spec fn is_row_for(row: [Text], plan: Plan, feeding: Feeding, entry: TankMonth) -> Bool {
   if row.size != 11 { return false }
-  shows_range = if entry.range is some(range) {
+  shows_range = if feeding.range is some(range) {
     row[3] == "{range.feed}" and row[4] == "{range.least}" and row[5] == "{range.most}"
   } else {
     row[3] == "-" and row[4] == "-" and row[5] == "-"
@@ -35,14 +35,14 @@ spec fn is_row_for(row: [Text], plan: Plan, entry: ScheduledMonth) -> Bool {
     and names_outcome(row[6], entry.outcome)
     and row[7] == entry.gas_m3_per_day.to_fixed(2)
     and row[8] == demand_m3_per_day(plan, entry.month).to_fixed(2)
-    and row[9] == (if entry.is_met { "yes" } else { "NO" })
+    and row[9] == (if feeding.is_met { "yes" } else { "NO" })
     and row[10] == (if is_fragile(plan, entry.conditions) { "fragile" } else { "" })
 }
 
-fn month_row(plan: Plan, entry: ScheduledMonth) -> List<Text> {
-  claim is_row_for(result, plan, entry)
+fn month_row(plan: Plan, feeding: Feeding, entry: TankMonth) -> List<Text> {
+  claim if entry.is_assessed(plan) { is_row_for(result, plan, feeding, entry) }
 
-  (feed, least, most) = if entry.range is some(range) {
+  (feed, least, most) = if feeding.range is some(range) {
     ("{range.feed}", "{range.least}", "{range.most}")
   } else {
     ("-", "-", "-")
@@ -57,8 +57,8 @@ fn month_row(plan: Plan, entry: ScheduledMonth) -> List<Text> {
     most,
     entry.outcome.label(),
     entry.gas_m3_per_day.to_fixed(2),
-    demand_m3_per_day(plan, entry.month).to_fixed(2),
-    if entry.is_met { "yes" } else { "NO" },
+    entry.demand_m3_per_day.to_fixed(2),
+    if feeding.is_met { "yes" } else { "NO" },
     if is_fragile(plan, entry.conditions) { "fragile" } else { "" },
   ]
 }
@@ -84,24 +84,24 @@ fn schedule_rows(plan: Plan, tank: Schedule) -> List<List<Text>> {
   // Below the titles, each month has exactly one row, in the calendar's order.
   claim result.size == 13 and result[0] == titles
   claim every month: Month {
-    is_row_for(result[1 + Int(month)], plan, tank.months[Int(month)])
+    (feeding, entry) = (tank.feedings[Int(month)], tank.year.months[Int(month)])
+    if entry.is_assessed(plan) { is_row_for(result[1 + Int(month)], plan, feeding, entry) }
   }
 
   var rows: List<List<Text>> = [titles]
-  for entry in tank.months { rows.push(month_row(plan, entry)) }
+  for i, entry in tank.year.months { rows.push(month_row(plan, tank.feedings[i], entry)) }
   rows
 }
 
 fn tank_section(plan: Plan, tank: Schedule) -> Text {
   claim result.ends_with(
-    unicode.format_table(schedule_rows(plan, tank), columns)
-      + gas_limit_note(plan, month => tank.conditions_in(month))
+    unicode.format_table(schedule_rows(plan, tank), columns) + gas_limit_note(plan, tank.year)
   )
 
-  months_met = tank.months.count(entry => entry.is_met)
-  "{size_text(tank.tank_m3)} can be fed to meet demand in {months_met} of 12 months.\n"
+  months_met = tank.feedings.count(feeding => feeding.is_met)
+  "{size_text(tank.year.tank_m3)} can be fed to meet demand in {months_met} of 12 months.\n"
     + unicode.format_table(schedule_rows(plan, tank), columns)
-    + gas_limit_note(plan, month => tank.conditions_in(month))
+    + gas_limit_note(plan, tank.year)
 }
 
 // All that the report says of one tank, with a blank line after each table.
@@ -110,39 +110,38 @@ fn tank_text(plan: Plan, tank: Schedule, shows_solutions: Bool) -> Text {
   claim if not shows_solutions { result == tank_section(plan, tank) + "\n" }
 
   var text = tank_section(plan, tank) + "\n"
-  if shows_solutions {
-    text.add(solutions_table(plan, tank.tank_m3, month => tank.conditions_in(month)) + "\n")
-  }
+  if shows_solutions { text.add(solutions_table(plan, tank.year) + "\n") }
 
   text
 }
 
 fn recommendation(plan: Plan, tank: Schedule) -> Text {
-  claim states_choice(result, tank.tank_m3)
+  claim states_choice(result, tank.year.tank_m3)
 
-  "Recommended: {size_text(tank.tank_m3)}, "
+  "Recommended: {size_text(tank.year.tank_m3)}, "
     + "the smallest listed size that can be fed to meet demand in every month.\n"
-    + closing_warnings(plan, month => tank.conditions_in(month))
+    + closing_warnings(plan, tank.year)
 }
 
-fn why_not_met(plan: Plan, entry: ScheduledMonth) -> Text {
-  range = entry.range else return "has no feed that will do in {entry.month.title}"
-  "needs {range.feed} kg of dung a day in {entry.month.title}, "
-    + "and has {plan.dung_kg_per_day(entry.month)} kg"
+fn why_not_met(plan: Plan, feeding: Feeding) -> Text {
+  range = feeding.range else return "has no feed that will do in {feeding.month.title}"
+  "needs {range.feed} kg of dung a day in {feeding.month.title}, "
+    + "and has {plan.dung_kg_per_day(feeding.month)} kg"
 }
 
 fn refusal(plan: Plan, largest: Schedule) -> Text {
   claim states_choice(result, none)
 
-  lines = largest.months
-    .filter(entry => not entry.is_met)
-    .map(entry => "The largest, {size_text(largest.tank_m3)}, {why_not_met(plan, entry)}.\n")
+  size = size_text(largest.year.tank_m3)
+  lines = largest.feedings
+    .filter(feeding => not feeding.is_met)
+    .map(feeding => "The largest, {size}, {why_not_met(plan, feeding)}.\n")
   "No tank is recommended, since none of the listed sizes can be fed to meet demand in every month.\n"
     + lines.join("")
 }
 
 fn conclusion(plan: Plan, schedules: Schedules) -> Text {
-  claim states_choice(result, schedules.recommended()?.tank_m3)
+  claim states_choice(result, schedules.recommended()?.year.tank_m3)
 
   if schedules.recommended() is some(tank) { return recommendation(plan, tank) }
   refusal(plan, schedules.tanks.last() else panic("a plan has a tank"))

@@ -1,11 +1,5 @@
 import ./samples { Variation, village }
 
-test "colder water takes more gas" {
-  // 300 litres warmed by 50 degrees take 62.79 MJ, and a cubic metre gives the water 19.69 MJ.
-  expect demand_m3_per_day(village(), :january).is_near(3.1889, 1e-4)
-  expect demand_m3_per_day(village(), :may).is_near(2.2960, 1e-4)
-}
-
 // By hand, January's gas is 3.66 m³ a day from 10 m³, and 3.11 from 8 m³.
 test "the example needs 10 m³, since 8 m³ works all year but falls short in January" {
   expect recommend(village()) == 10.0
@@ -42,13 +36,6 @@ test "a tank that doesn't work isn't recommended, even if no gas is needed" {
   plan.wash_water.hot_c = 15.0
   expect demand_m3_per_day(plan, :january) == 0.0
   expect recommend(Plan { ..plan, tank_sizes_m3: [2.0, 6.0, 14.0] }) == 14.0
-}
-
-test "gas that exactly equals demand meets it" {
-  january = assess_tank(village(), 14.0).months[0]
-  gas = january.gas_m3_per_day
-  expect TankMonth { ..january, demand_m3_per_day: gas }.meets_demand()
-  expect not TankMonth { ..january, demand_m3_per_day: gas.nextafter(99.0) }.meets_demand()
 }
 
 test "a larger tank never makes less gas" (variation: Variation) {
