@@ -10,7 +10,7 @@ import ./plan { Plan, parse_plan }
 import ./report { write_report }
 import ./schedule { can_be_fed_all_year, schedule_tanks }
 import ./schedule_report { write_schedules }
-import ./sizing { heats_water_all_year, recommend }
+import ./sizing { assess_tanks, heats_water_all_year }
 
 // Sizes a dung digester that can heat a milk collection point's wash water all year.
 // Exits with 0 if a tank is recommended, 1 if none is adequate, 2 if the plan can't be used, and 3
@@ -37,7 +37,7 @@ fn advise(plan: Plan, schedule: Slack?, shows_solutions: Bool) -> Advice {
       and result.recommends_tank
         == any size in plan.tank_sizes_m3 { can_be_fed_all_year(plan, size, slack) }
   } else {
-    result.report == write_report(plan, recommend(plan), shows_solutions)
+    result.report == write_report(plan, assess_tanks(plan), shows_solutions)
       and result.recommends_tank
         == any size in plan.tank_sizes_m3 { heats_water_all_year(plan, size) }
   }
@@ -47,9 +47,9 @@ fn advise(plan: Plan, schedule: Slack?, shows_solutions: Bool) -> Advice {
     report = write_schedules(plan, schedules, shows_solutions)
     Advice { report, recommends_tank: schedules.recommended() is not none }
   } else {
-    recommended_m3 = recommend(plan)
-    report = write_report(plan, recommended_m3, shows_solutions)
-    Advice { report, recommends_tank: recommended_m3 is not none }
+    sizing = assess_tanks(plan)
+    report = write_report(plan, sizing, shows_solutions)
+    Advice { report, recommends_tank: sizing.recommended() is not none }
   }
 }
 

@@ -303,7 +303,7 @@ const month_names =
 
 // Reads a report as the adviser would, and checks the rules in NOTES.md against what it prints.
 fn check_printed_rules(plan: Plan) {
-  report = write_report(plan, recommend(plan))
+  report = write_report(plan, assess_tanks(plan))
   var adequate_sizes = List<Text>(), tank_count = 0
   for section in report.split_text("\n\n") {
     (size, some(_)) = section.cut_text(" m³ holds") else continue

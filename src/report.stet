@@ -5,12 +5,12 @@ import ./digester { slurry_litres_per_day }
 import ./feed_limit { FeedLimit, find_feed_limit }
 import ./hazards { nearest_feed_that_misses_demand, nearest_souring_feed }
 import ./outcome { find_outcome, is_fragile }
-import ./plan { Month, Plan, distinct_sizes }
+import ./plan { Month, Plan }
 import ./report_parts {
   caveats, closing_warnings, gas_legend, gas_limit_note, month_names, names_outcome, size_text,
   solutions_table, states_choice,
 }
-import ./sizing { assess_tank, conditions_in, heats_water, is_assessed_on_all_dung }
+import ./sizing { Sizing, conditions_in, heats_water, is_assessed_on_all_dung }
 import ./tank_year { TankMonth, TankYear, demand_m3_per_day }
 
 fn legend(plan: Plan) -> Text {
@@ -144,13 +144,14 @@ fn missed_demand_warning(plan: Plan, tank_m3: F64) -> Text {
   "On {feed.kg} kg it would still work in {feed.month.title}, but miss demand.\n"
 }
 
-fn recommendation(plan: Plan, tank_m3: F64) -> Text {
-  claim states_choice(result, tank_m3)
+fn recommendation(plan: Plan, tank: TankYear) -> Text {
+  claim states_choice(result, tank.tank_m3)
 
-  "Recommended: {size_text(tank_m3)}, the smallest listed size that meets demand in every month.\n"
-    + souring_warning(plan, tank_m3)
-    + missed_demand_warning(plan, tank_m3)
-    + closing_warnings(plan, assess_tank(plan, tank_m3))
+  "Recommended: {size_text(tank.tank_m3)}, "
+    + "the smallest listed size that meets demand in every month.\n"
+    + souring_warning(plan, tank.tank_m3)
+    + missed_demand_warning(plan, tank.tank_m3)
+    + closing_warnings(plan, tank)
 }
 
 fn refusal(largest: TankYear) -> Text {
@@ -163,36 +164,33 @@ fn refusal(largest: TankYear) -> Text {
 }
 
 // All that the report says of one tank, with a blank line after each table.
-fn tank_text(plan: Plan, tank_m3: F64, shows_solutions: Bool) -> Text {
-  claim result.starts_with(tank_section(plan, assess_tank(plan, tank_m3)))
-  claim if not shows_solutions {
-    result == tank_section(plan, assess_tank(plan, tank_m3)) + "\n"
-  }
+fn tank_text(plan: Plan, tank: TankYear, shows_solutions: Bool) -> Text {
+  claim result.starts_with(tank_section(plan, tank))
+  claim if not shows_solutions { result == tank_section(plan, tank) + "\n" }
 
-  tank = assess_tank(plan, tank_m3)
   var text = tank_section(plan, tank) + "\n"
   if shows_solutions { text.add(solutions_table(plan, tank) + "\n") }
 
   text
 }
 
-fn conclusion(plan: Plan, recommended_m3: F64?) -> Text {
-  claim states_choice(result, recommended_m3)
+fn conclusion(plan: Plan, sizing: Sizing) -> Text {
+  claim states_choice(result, sizing.recommended()?.tank_m3)
 
-  if recommended_m3 is some(size) { return recommendation(plan, size) }
-  refusal(assess_tank(plan, plan.tank_sizes_m3.max() else panic("a plan has a tank")))
+  if sizing.recommended() is some(tank) { return recommendation(plan, tank) }
+  refusal(sizing.tanks.last() else panic("a plan has a tank"))
 }
 
-pub fn write_report(plan: Plan, recommended_m3: F64?, shows_solutions: Bool = false) -> Text {
-  // Each listed size is there once, from the smallest up, and then come the legend and conclusion.
+pub fn write_report(plan: Plan, sizing: Sizing, shows_solutions: Bool = false) -> Text {
+  // Each tank is there once, in order, and then come the legend and the conclusion.
   claim result.bytes
-    == distinct_sizes(plan).flat_map(size => tank_text(plan, size, shows_solutions).bytes)
+    == sizing.tanks.flat_map(tank => tank_text(plan, tank, shows_solutions).bytes)
       + "{legend(plan)}\n\n".bytes
-      + conclusion(plan, recommended_m3).bytes
+      + conclusion(plan, sizing).bytes
 
   var report = ""
-  for size in distinct_sizes(plan) { report.add(tank_text(plan, size, shows_solutions)) }
+  for tank in sizing.tanks { report.add(tank_text(plan, tank, shows_solutions)) }
   report.add("{legend(plan)}\n\n")
-  report.add(conclusion(plan, recommended_m3))
+  report.add(conclusion(plan, sizing))
   report
 }

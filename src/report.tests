@@ -6,7 +6,7 @@ import ./model {
 }
 import ./plan { Positive }
 import ./samples { TippingTank, random_corrected_plan, random_plan, random_seasonal_plan, village }
-import ./sizing { recommend }
+import ./sizing { assess_tank, assess_tanks }
 
 test "a feed limit is rounded down" {
   expect limit_text(:sours_above(256.99)) == "256.9"
@@ -189,7 +189,7 @@ fn check_recommendation(plan: Plan, tank_m3: F64, year: PrintedYear, lines: [Str
 
 fn check_against_model(plan: Plan) {
   sizes = plan.tank_sizes_m3.sorted()
-  sections = write_report(plan, recommend(plan)).split_text("\n\n").map(section => "{section}")
+  sections = write_report(plan, assess_tanks(plan)).split_text("\n\n").map(section => "{section}")
   expect sections.size == sizes.size + 2
   var years = List<PrintedYear>()
   for i, size in sizes { years.push(check_table(plan, size, sections[i])) }
@@ -227,7 +227,7 @@ test "it agrees on uneven years that reach every warning" {
     plan.feed.dung_kg_per_day = :by_month(List.filled_by(12, _ => 190.0 + 70.0 * rng.float()))
     plan.temperatures_c = List.filled_by(12, _ => 18.0 + 26.0 * rng.float())
     check_against_model(plan)
-    reports.add(write_report(plan, recommend(plan)))
+    reports.add(write_report(plan, assess_tanks(plan)))
   }
 
   for words in ["Gas is limited", "but miss demand", "Its feed rises", "A degree colder"] {
@@ -240,7 +240,7 @@ test "it agrees on plans that reach every kind of row and conclusion" {
   for seed in 0..40 {
     plan = random_plan(seed)
     check_against_model(plan)
-    reports.add(write_report(plan, recommend(plan)))
+    reports.add(write_report(plan, assess_tanks(plan)))
   }
 
   for words in [
@@ -254,7 +254,7 @@ test "it agrees on plans that reach every kind of row and conclusion" {
 test "each month's stable solutions agree with the model" (seed: Int) {
   plan = each(random_plan(seed), random_seasonal_plan(seed), random_corrected_plan(seed))
   tank_m3 = plan.tank_sizes_m3[0]
-  text = tank_text(plan, tank_m3, true)
+  text = tank_text(plan, assess_tank(plan, tank_m3), true)
   (_, some(solutions)) = text.cut_text("\n\n") else panic("there's no second table")
   rows = solutions.trim_end().lines()[2..].map(line => cells(line))
   for i, (name, _) in calendar {

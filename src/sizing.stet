@@ -2,7 +2,7 @@
 import ./correction { promised_gas }
 import ./digester { Conditions, is_stable, methane_in_slurry }
 import ./outcome { find_outcome }
-import ./plan { Month, Plan }
+import ./plan { Month, Plan, distinct_sizes }
 import ./tank_year { TankMonth, TankYear, assess_year, demand_m3_per_day }
 
 pub spec fn conditions_in(plan: Plan, tank_m3: F64, month: Month) -> Conditions {
@@ -50,15 +50,38 @@ pub fn assess_tank(plan: Plan, tank_m3: F64) -> TankYear {
   assess_year(plan, tank_m3, Month.all.map(month => plan.dung_kg_per_day(month)))
 }
 
-// Returns the smallest of the plan's sizes that meets demand in every month.
-pub fn recommend(plan: Plan) -> F64? {
-  claim if result is some(chosen) {
-    plan.tank_sizes_m3.has(chosen) and heats_water_all_year(plan, chosen)
+pub data Sizing {
+  tanks: List<TankYear>,  // One for each listed size, from the smallest up.
+}
+
+pub fn Sizing.recommended(self) -> read TankYear? {
+  @tanks.first_where(tank => tank.meets_demand())
+}
+
+pub fn assess_tanks(plan: Plan) -> Sizing {
+  claim identical(result.tanks, distinct_sizes(plan).map(size => assess_tank(plan, size)))
+
+  // The recommended tank is the smallest listed one that heats the water all year, if there's any.
+  claim if result.recommended() is some(chosen) {
+    plan.tank_sizes_m3.has(chosen.tank_m3) and heats_water_all_year(plan, chosen.tank_m3)
   }
 
   claim every size in plan.tank_sizes_m3 {
-    if heats_water_all_year(plan, size) { result is some(chosen) and chosen <= size }
+    if heats_water_all_year(plan, size) {
+      result.recommended() is some(chosen) and chosen.tank_m3 <= size
+    }
   }
 
-  plan.tank_sizes_m3.filter(size => assess_tank(plan, size).meets_demand()).min()
+  sizes = distinct_sizes(plan)
+  tanks = sizes.map(size => assess_tank(plan, size))
+  prove every i in 0..sizes.size {
+    identical(tanks[i].tank_m3, sizes[i])
+      and tanks[i].meets_demand() == heats_water_all_year(plan, sizes[i])
+  }
+
+  prove every size in plan.tank_sizes_m3 {
+    any i in 0..sizes.size { identical(sizes[i], size) }
+  }
+
+  Sizing { tanks }
 }
