@@ -4,11 +4,16 @@ import ./feed_limit { find_feed_limit }
 import ./feed_range { find_feed_that_misses_demand }
 import ./outcome { find_outcome }
 import ./plan { Celsius, Month, Plan }
+import ./tank_year { TankYear }
 
 // The rule of thumb is a quarter. Rounding two decimals that are exactly that far apart can put
 // their ratio one float above 1.25.
-pub fn is_sudden_rise(before_kg: F64, after_kg: F64) -> Bool {
+fn is_sudden_rise(before_kg: F64, after_kg: F64) -> Bool {
   after_kg / before_kg > 1.25 + F64.epsilon()
+}
+
+pub fn months_of_sudden_rise(year: TankYear) -> List<Month> {
+  Month.all.filter(month => is_sudden_rise(year.feed_kg(month.previous()), year.feed_kg(month)))
 }
 
 fn is_stopped_at(plan: Plan, conditions: Conditions, temperature_c: Celsius) -> Bool {

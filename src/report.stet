@@ -7,8 +7,8 @@ import ./hazards { nearest_feed_that_misses_demand, nearest_souring_feed }
 import ./outcome { find_outcome, is_fragile }
 import ./plan { Month, Plan }
 import ./report_parts {
-  caveats, closing_warnings, gas_legend, gas_limit_note, month_names, names_outcome, size_text,
-  solutions_table, states_choice,
+  caveats, closing_warnings, gas_legend, month_names, names_outcome, size_text, states_choice,
+  tank_text,
 }
 import ./sizing { Sizing, conditions_in, heats_water, is_assessed_on_all_dung }
 import ./tank_year { TankMonth, TankYear, demand_m3_per_day }
@@ -119,15 +119,11 @@ const year_columns: List<unicode.Align> = [
   :right,
 ]
 
-fn tank_section(plan: Plan, tank: TankYear) -> Text {
+fn year_table(plan: Plan, tank: TankYear) -> Text {
   claim result
-    == year_heading(plan, tank)
-      + unicode.format_table(year_rows(plan, tank), year_columns)
-      + gas_limit_note(plan, tank)
+    == year_heading(plan, tank) + unicode.format_table(year_rows(plan, tank), year_columns)
 
-  year_heading(plan, tank)
-    + unicode.format_table(year_rows(plan, tank), year_columns)
-    + gas_limit_note(plan, tank)
+  year_heading(plan, tank) + unicode.format_table(year_rows(plan, tank), year_columns)
 }
 
 fn souring_warning(plan: Plan, tank_m3: F64) -> Text {
@@ -163,17 +159,6 @@ fn refusal(largest: TankYear) -> Text {
     + "The largest, {size_text(largest.tank_m3)}, doesn't in {months}.\n"
 }
 
-// All that the report says of one tank, with a blank line after each table.
-fn tank_text(plan: Plan, tank: TankYear, shows_solutions: Bool) -> Text {
-  claim result.starts_with(tank_section(plan, tank))
-  claim if not shows_solutions { result == tank_section(plan, tank) + "\n" }
-
-  var text = tank_section(plan, tank) + "\n"
-  if shows_solutions { text.add(solutions_table(plan, tank) + "\n") }
-
-  text
-}
-
 fn conclusion(plan: Plan, sizing: Sizing) -> Text {
   claim states_choice(result, sizing.recommended()?.tank_m3)
 
@@ -184,12 +169,17 @@ fn conclusion(plan: Plan, sizing: Sizing) -> Text {
 pub fn write_report(plan: Plan, sizing: Sizing, shows_solutions: Bool = false) -> Text {
   // Each tank is there once, in order, and then come the legend and the conclusion.
   claim result.bytes
-    == sizing.tanks.flat_map(tank => tank_text(plan, tank, shows_solutions).bytes)
+    == sizing.tanks.flat_map(
+      tank => tank_text(plan, tank, year_table(plan, tank), shows_solutions).bytes
+    )
       + "{legend(plan)}\n\n".bytes
       + conclusion(plan, sizing).bytes
 
   var report = ""
-  for tank in sizing.tanks { report.add(tank_text(plan, tank, shows_solutions)) }
+  for tank in sizing.tanks {
+    report.add(tank_text(plan, tank, year_table(plan, tank), shows_solutions))
+  }
+
   report.add("{legend(plan)}\n\n")
   report.add(conclusion(plan, sizing))
   report

@@ -254,7 +254,8 @@ test "it agrees on plans that reach every kind of row and conclusion" {
 test "each month's stable solutions agree with the model" (seed: Int) {
   plan = each(random_plan(seed), random_seasonal_plan(seed), random_corrected_plan(seed))
   tank_m3 = plan.tank_sizes_m3[0]
-  text = tank_text(plan, assess_tank(plan, tank_m3), true)
+  tank = assess_tank(plan, tank_m3)
+  text = tank_text(plan, tank, year_table(plan, tank), shows_solutions: true)
   (_, some(solutions)) = text.cut_text("\n\n") else panic("there's no second table")
   rows = solutions.trim_end().lines()[2..].map(line => cells(line))
   for i, (name, _) in calendar {

@@ -2,7 +2,7 @@
 import unicode
 import ./correction { is_gas_limited }
 import ./digester { find_solutions }
-import ./hazards { is_stopped_by_a_degree, is_sudden_rise }
+import ./hazards { is_stopped_by_a_degree, months_of_sudden_rise }
 import ./outcome { Outcome, is_fragile }
 import ./plan { Month, Plan }
 import ./tank_year { TankYear }
@@ -32,7 +32,7 @@ pub spec fn names_outcome(word: Str, outcome: Outcome) -> Bool {
 
 // Every steady solution behind a tank's labels, including those that don't count. Their gas is the
 // model's own.
-pub fn solutions_table(plan: Plan, year: TankYear) -> Text {
+fn solutions_table(plan: Plan, year: TankYear) -> Text {
   var rows: List<List<Text>> = [
     ["Month", "Undigested", "Acid formers", "Acids", "Methane formers", "Gas/day", "Stability"],
   ]
@@ -56,36 +56,38 @@ pub fn solutions_table(plan: Plan, year: TankYear) -> Text {
 
 pub fn month_names(months: [Month]) -> Text { months.map(month => month.title).join(", ") }
 
-pub fn gas_limit_note(plan: Plan, year: TankYear) -> Text {
+// A line that names these months between `start` and `end`, or nothing if there are none.
+fn line_naming(start: Str, months: [Month], end: Str = ".") -> Text {
+  if months.is_empty() { "" } else { "{start} {month_names(months)}{end}\n" }
+}
+
+fn gas_limit_note(plan: Plan, year: TankYear) -> Text {
   limited = year.months_where(entry => is_gas_limited(plan, entry.conditions))
-  if limited.is_empty() { return "" }
-  "Gas is limited to what the feed holds in {month_names(limited)}.\n"
+  line_naming("Gas is limited to what the feed holds in", limited)
 }
 
-fn fragility_warning(plan: Plan, year: TankYear) -> Text {
-  fragile = year.months_where(entry => is_fragile(plan, entry.conditions))
-  if fragile.is_empty() { "" } else { "It is fragile in {month_names(fragile)}.\n" }
-}
+// All that a report says of one tank, starting with its own table of the year. A blank line follows
+// each table.
+pub fn tank_text(plan: Plan, year: TankYear, year_table: Str, shows_solutions: Bool) -> Text {
+  claim result.starts_with(year_table + gas_limit_note(plan, year))
+  claim if not shows_solutions { result == year_table + gas_limit_note(plan, year) + "\n" }
 
-fn rising_feed_warning(year: TankYear) -> Text {
-  rising = Month.all.filter(month => {
-    is_sudden_rise(year.feed_kg(month.previous()), year.feed_kg(month))
-  })
-
-  if rising.is_empty() { return "" }
-  "Its feed rises by more than a quarter in {month_names(rising)}. "
-    + "A sudden rise can sour it, so build up slowly.\n"
-}
-
-fn weather_warning(plan: Plan, year: TankYear) -> Text {
-  stopped = year.months_where(entry => is_stopped_by_a_degree(plan, entry.conditions))
-  if stopped.is_empty() { return "" }
-  "A degree colder or warmer would stop it in {month_names(stopped)}.\n"
+  var text = year_table + gas_limit_note(plan, year) + "\n"
+  if shows_solutions { text.add(solutions_table(plan, year) + "\n") }
+  text
 }
 
 // Both reports end with these, for the recommended tank.
 pub fn closing_warnings(plan: Plan, year: TankYear) -> Text {
-  fragility_warning(plan, year) + rising_feed_warning(year) + weather_warning(plan, year)
+  fragile = year.months_where(entry => is_fragile(plan, entry.conditions))
+  stopped = year.months_where(entry => is_stopped_by_a_degree(plan, entry.conditions))
+  line_naming("It is fragile in", fragile)
+    + line_naming(
+      "Its feed rises by more than a quarter in",
+      months_of_sudden_rise(year),
+      end: ". A sudden rise can sour it, so build up slowly.",
+    )
+    + line_naming("A degree colder or warmer would stop it in", stopped)
 }
 
 // The text begins by recommending this size, or by saying that none is recommended.

@@ -4,8 +4,7 @@ import ./feed_range { Slack }
 import ./outcome { is_fragile }
 import ./plan { Month, Plan }
 import ./report_parts {
-  caveats, closing_warnings, gas_legend, gas_limit_note, names_outcome, size_text, solutions_table,
-  states_choice,
+  caveats, closing_warnings, gas_legend, names_outcome, size_text, states_choice, tank_text,
 }
 import ./schedule { Feeding, Schedule, Schedules }
 import ./tank_year { TankMonth, demand_m3_per_day }
@@ -93,26 +92,12 @@ fn schedule_rows(plan: Plan, tank: Schedule) -> List<List<Text>> {
   rows
 }
 
-fn tank_section(plan: Plan, tank: Schedule) -> Text {
-  claim result.ends_with(
-    unicode.format_table(schedule_rows(plan, tank), columns) + gas_limit_note(plan, tank.year)
-  )
+fn schedule_table(plan: Plan, tank: Schedule) -> Text {
+  claim result.ends_with(unicode.format_table(schedule_rows(plan, tank), columns))
 
   months_met = tank.feedings.count(feeding => feeding.is_met)
   "{size_text(tank.year.tank_m3)} can be fed to meet demand in {months_met} of 12 months.\n"
     + unicode.format_table(schedule_rows(plan, tank), columns)
-    + gas_limit_note(plan, tank.year)
-}
-
-// All that the report says of one tank, with a blank line after each table.
-fn tank_text(plan: Plan, tank: Schedule, shows_solutions: Bool) -> Text {
-  claim result.starts_with(tank_section(plan, tank))
-  claim if not shows_solutions { result == tank_section(plan, tank) + "\n" }
-
-  var text = tank_section(plan, tank) + "\n"
-  if shows_solutions { text.add(solutions_table(plan, tank.year) + "\n") }
-
-  text
 }
 
 fn recommendation(plan: Plan, tank: Schedule) -> Text {
@@ -149,12 +134,17 @@ fn conclusion(plan: Plan, schedules: Schedules) -> Text {
 
 pub fn write_schedules(plan: Plan, schedules: Schedules, shows_solutions: Bool = false) -> Text {
   claim result.bytes
-    == schedules.tanks.flat_map(tank => tank_text(plan, tank, shows_solutions).bytes)
+    == schedules.tanks.flat_map(
+      tank => tank_text(plan, tank.year, schedule_table(plan, tank), shows_solutions).bytes
+    )
       + "{legend(plan, schedules.slack)}\n\n".bytes
       + conclusion(plan, schedules).bytes
 
   var report = ""
-  for tank in schedules.tanks { report.add(tank_text(plan, tank, shows_solutions)) }
+  for tank in schedules.tanks {
+    report.add(tank_text(plan, tank.year, schedule_table(plan, tank), shows_solutions))
+  }
+
   report.add("{legend(plan, schedules.slack)}\n\n")
   report.add(conclusion(plan, schedules))
   report
