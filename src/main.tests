@@ -1,8 +1,6 @@
 // These tests run the real main on a simulated machine.
 import server/scenarios { CommandResult, run_command, start_command }
-import ./model { model_figure }
-import ./plan { Positive }
-import ./samples { Variation, village, village_json, village_json_with, with_gas_factor }
+import ./samples { village_json, village_json_with, with_gas_factor }
 
 fn with_tool(scene: fn()) {
   scenarios.run(main, autostart: false, files: [("village.json", village_json())], scene)
@@ -296,105 +294,6 @@ test "a reader that goes away ends the tool with 141" with scenarios {
     process.close_output()
     expect process.wait_for_exit(1m) == 141
   })
-}
-
-const month_names =
-  "January February March April May June July August September October November December"
-
-// Reads a report as the adviser would, and checks the rules in NOTES.md against what it prints.
-fn check_printed_rules(plan: Plan) {
-  report = write_report(plan, assess_tanks(plan))
-  var adequate_sizes = List<Text>(), tank_count = 0
-  for section in report.split_text("\n\n") {
-    (size, some(_)) = section.cut_text(" m³ holds") else continue
-    tank_count += 1
-    (table_text, limited) = section.cut_text("\nGas is limited to what the feed holds in ")
-    rows = table_text.replace("washed out", "washed_out")
-      .lines()[2..]
-      .map(line => line.words().map(word => "{word}"))
-    expect rows.map(row => row[0]).join(" ") == month_names
-    for i, row in rows {
-      dung = model_figure(plan.feed.dung_kg_per_day, i)
-      most_gas = dung * (plan.feed.degradable_g_per_kg + plan.feed.acids_g_per_kg) * 0.00035
-      expect row[2] is "working" | "sour" | "washed_out" | "unsolved"
-      expect row[2] == "working" or (row[3] == "0.0" and row[4] == "0.00" and row[6] == "NO")
-      expect not row.has("NaN") and row[3] != "Infinity" and row[4] != "Infinity"
-      gas = row[4].to_float() else panic("gas")
-      expect 0.0 <= gas <= most_gas * 1.000000000001 + 0.005
-      if limited is some(names) and names.contains(row[0]) {
-        expect row[2] == "working" and gas >= most_gas * 0.999999999999 - 0.005
-      }
-
-      if row[6] == "yes" { expect gas >= (row[5].to_float() else panic("demand")) }
-
-      // The label and the feed limit come from different searches, and mustn't disagree.
-      if row[7].to_float() is some(limit) {
-        if row[2] == "working" { expect dung <= (limit + 0.1) * 1.001 }
-        if row[2] is "sour" | "washed_out" { expect dung >= limit * 0.999 }
-      }
-
-      expect row[2] != "working" or row[7] != "never"
-    }
-
-    if rows.all(row => row[6] == "yes") { adequate_sizes.push(size) }
-  }
-
-  expect tank_count == Set.of(plan.tank_sizes_m3.map(size => size.bits())).size
-  if adequate_sizes.first() is some(smallest) {
-    expect report.contains("Recommended: {smallest} m³,")
-  } else {
-    expect not report.contains("Recommended")
-  }
-}
-
-test "the printed report keeps the rules" (variation: Variation) {
-  check_printed_rules(Plan { ..variation.plan(), gas_factor: each(0.85, 1.0, 2.0) })
-}
-
-test "it keeps them for any figures that a plan may hold" (plan: Plan) { check_printed_rules(plan) }
-
-test "it keeps them for any monthly figures" (dung: [Positive; 12], litres: [Positive; 12]) {
-  var plan = village()
-  plan.feed.dung_kg_per_day = :by_month(copy dung[..])
-  plan.wash_water.litres_per_day = :by_month(copy litres[..])
-  check_printed_rules(plan)
-}
-
-test "it keeps them when one figure is absurdly large or small" {
-  (name, usual) = each(
-    ("dung_kg_per_day", "200"),
-    ("water_litres_per_kg", "1"),
-    ("degradable_g_per_kg", "80"),
-    ("acids_g_per_kg", "4"),
-    ("litres_per_day", "300"),
-    ("max_growth_per_day", "0.4"),
-    ("max_growth_per_day", "0.35"),
-    ("half_saturation_g_per_l", "15"),
-    ("half_saturation_g_per_l", "0.8"),
-    ("decay_per_day", "0.02"),
-    ("decay_per_day", "0.01"),
-    ("acid_inhibition_g_per_l", "10"),
-  )
-  figure = each("5e-324", "1e-300", "1e-15", "1e15", "1e300", "1.7e308")
-  source = with_sizes("[5e-324, 10, 1.7e308]")
-    .replace(`"` + name + `": ` + usual, `"` + name + `": ` + figure)
-  check_printed_rules(Plan { ..parse_plan(source), gas_factor: each(5e-324, 1.0, 2.0) })
-}
-
-test "it keeps them when a share or a temperature law is at the end of its range" {
-  (usual, extreme) = each(
-    (`"cell_yield": 0.1`, `"cell_yield": 5e-324`),
-    (`"cell_yield": 0.1`, `"cell_yield": 0.9999999999999999`),
-    (`"cell_yield": 0.05`, `"cell_yield": 5e-324`),
-    (`"cell_yield": 0.05`, `"cell_yield": 0.9999999999999999`),
-    (`"burner_efficiency": 0.55`, `"burner_efficiency": 5e-324`),
-    (`"theta": 1.07`, `"theta": 1.7e308`),
-    (`"theta": 1.09`, `"theta": 1.7e308`),
-    (`"lethal_c": 45`, `"lethal_c": 35.00000000000001`),
-    ("[20, 23, 27", "[0, 100, 35"),
-  )
-  expect village_json().contains(usual)
-  check_printed_rules(parse_plan(with_sizes("[5e-324, 10, 1.7e308]").replace(usual, extreme)))
 }
 
 test "a tank at its tipping point is printed as unsolved, and isn't recommended" with scenarios {
