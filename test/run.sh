@@ -5,7 +5,7 @@ set -eu
 project=$(dirname "$0")/..
 
 "$PROGRAM" "$project/examples/village.json" > out
-diff "$project/test/village.out" out
+diff "$project/test/reports/village.out" out
 
 # The example's gas factor works once its comment marks are taken off.
 sed 's|// "gas_factor"|"gas_factor"|' "$project/examples/village.json" | "$PROGRAM" - > out
