@@ -1,5 +1,5 @@
 import ./plan { Feed }
-import ./samples { Variation, village }
+import ./samples { Variation, first_tank_in_january, village }
 
 test "growth slows with the cold, and stops with the heat" {
   microbes = Microbes { ..village().acid_formers, max_growth_per_day: 1.0, theta: 2.0 }
@@ -49,14 +49,6 @@ test "a balance that was worked out by hand" {
       (22.0, 1.0, 1.12, :unstable),
       (22.0, 5.0, 0.0, :unstable),
     ]
-}
-
-fn first_tank_in_january(plan: Plan) -> Conditions {
-  Conditions {
-    tank_m3: plan.tank_sizes_m3[0],
-    dung_kg_per_day: plan.dung_kg_per_day(:january),
-    temperature_c: plan.temperatures_c[0],
-  }
 }
 
 test "no solution makes more methane than the dung holds" (variation: Variation) {

@@ -1,5 +1,5 @@
 import ./model { model_month }
-import ./samples { TippingTank, Variation, village }
+import ./samples { TippingTank, Variation, slow_village, village }
 
 test "a tank sours when it's flushed faster than methane formers can grow at their best" {
   // They grow by at most 0.35 / (1 + 2 √(0.8 / 10)) a day, and decay by 0.01. At 2 litres of slurry
@@ -10,15 +10,6 @@ test "a tank sours when it's flushed faster than methane formers can grow at the
   // At 0 °C they grow 1.09³⁵ times more slowly, which barely outpaces their decay.
   :sours_above(cold_feed) = find_feed_limit(village(), 10.0, 0.0) else panic("the tank can sour")
   expect cold_feed.is_near(5000.0 * (0.223544 / 20.41397 - 0.01), 0.01)
-}
-
-// Methane formers grow by at most 0.04 a day at 35 °C. 200 kg flush 10 m³ at just that rate.
-fn slow_village() -> Plan {
-  var plan = village()
-  plan.methane_formers.max_growth_per_day = 0.12
-  plan.methane_formers.half_saturation_g_per_l = 10.0
-  plan.methane_formers.decay_per_day = 0.0
-  plan
 }
 
 test "a limit at the peak of growth errs on the side that works" {

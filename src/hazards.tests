@@ -1,5 +1,5 @@
 import ./plan { Microbes }
-import ./samples { TippingTank, village }
+import ./samples { TippingTank, first_tank_in_january, village }
 
 type Grams = Int where 1 <= it <= 100_000_000
 
@@ -28,12 +28,7 @@ test "a degree stops a tank that's nearly too cold or too hot" {
 
 test "a tank that's washed out is stopped, and one that's unsolved isn't" (tank: TippingTank) {
   plan = tank.plan()
-  tipping = Conditions {
-    tank_m3: 10.0,
-    dung_kg_per_day: plan.dung_kg_per_day(:january),
-    temperature_c: 35.0,
-  }
-
+  tipping = first_tank_in_january(plan)
   expect not is_stopped_at(plan, tipping, 35.0)
   expect is_stopped_at(plan, tipping, 34.0)
 }

@@ -1,6 +1,6 @@
 import ./digester { find_stable_gas, max_growth_of }
 import ./plan { Celsius, Microbes }
-import ./samples { TippingTank, Variation, village }
+import ./samples { TippingTank, Variation, first_tank_in_january, village }
 
 fn fed_200_kg(tank_m3: F64, temperature_c: Celsius) -> Conditions {
   Conditions { tank_m3, dung_kg_per_day: 200.0, temperature_c }
@@ -45,20 +45,17 @@ test "a tank at its tipping point is unsolved, though it has a stable sour solut
 test "any tank is unsolved at its tipping point, and solved on both sides" (tank: TippingTank) {
   plan = tank.plan()
   labels = [0.9999, 1.0, 1.0001].map(share => {
-    dung_kg_per_day = plan.dung_kg_per_day(:january) * share
-    "{find_outcome(plan, Conditions { tank_m3: 10.0, dung_kg_per_day, temperature_c: 35.0 }).label()}"
+    var conditions = first_tank_in_january(plan)
+    conditions.dung_kg_per_day *= share
+    "{find_outcome(plan, conditions).label()}"
   })
 
   expect labels == ["working", "unsolved", "washed out"]
 }
 
 fn check_stable_gas(plan: Plan) {
-  conditions = Conditions {
-    tank_m3: plan.tank_sizes_m3[0],
-    dung_kg_per_day: plan.dung_kg_per_day(:january) * each(0.5, 0.9999, 1.0),
-    temperature_c: plan.temperatures_c[0],
-  }
-
+  var conditions = first_tank_in_january(plan)
+  conditions.dung_kg_per_day *= each(0.5, 0.9999, 1.0)
   outcome = find_outcome(plan, conditions)
   gas = find_stable_gas(plan, conditions, max_growth_of(plan, conditions.temperature_c))
   expect gas == if outcome is :working(solution) { some(solution.methane_m3_per_day) } else { none }
@@ -102,12 +99,7 @@ test "the label doesn't depend on the order of the solutions" {
 
 test "an ordinary tank has a stable solution, or is at a tipping point" (variation: Variation) {
   plan = variation.plan()
-  conditions = Conditions {
-    tank_m3: plan.tank_sizes_m3[0],
-    dung_kg_per_day: plan.dung_kg_per_day(:january),
-    temperature_c: plan.temperatures_c[0],
-  }
-
+  conditions = first_tank_in_january(plan)
   nearby = Conditions { ..conditions, tank_m3: conditions.tank_m3 * 1.0001 }
   expect find_outcome(plan, conditions) != :unsolved or find_outcome(plan, nearby) != :unsolved
 }

@@ -6,8 +6,8 @@ import ./model {
 }
 import ./plan { Positive, parse_plan }
 import ./samples {
-  TippingTank, Variation, random_corrected_plan, random_plan, random_seasonal_plan, village,
-  village_json, village_json_with,
+  TippingTank, Variation, hardy_village, random_corrected_plan, random_plan, random_seasonal_plan,
+  village, village_json, village_json_with,
 }
 import ./sizing { assess_tank, assess_tanks }
 
@@ -53,13 +53,6 @@ test "the days that slurry is held are a range only if its ends print differentl
 
 test "the warning gives no figure if a month's limit is unknown" {
   expect souring_warning(village(), 1e308) == "Its feed limit in January is unsolved.\n"
-}
-
-// These methane formers outlast the acid formers, so gas runs short well before the tank stops.
-fn hardy_village() -> Plan {
-  var plan = village()
-  plan.methane_formers.max_growth_per_day = 1.0
-  plan
 }
 
 test "the feed that misses demand is named for the earliest of the months that tie" {

@@ -1,5 +1,6 @@
 // Plans that the tests of several modules share.
 import random
+import ./digester { Conditions }
 import ./plan { Celsius, Feed, Microbes, Month, Plan, Positive, WashWater, parse_plan }
 
 const village_bytes: [u8] = embed "../examples/village.json"
@@ -19,8 +20,30 @@ pub fn with_gas_factor(source: Str, factor: Str) -> Text {
   source.replace(`"acid_inhibition`, `"gas_factor": ` + factor + `, "acid_inhibition`)
 }
 
+// Returns the error that the adviser would see, or "accepted".
+pub fn refusal_of(source: [u8]) -> Text {
+  _ = parse_plan(source) catch e { return e.public_message() }
+  "accepted"
+}
+
 pub fn village() -> Plan {
   parse_plan(village_bytes) catch e { panic("the example is invalid: {e}") }
+}
+
+// Methane formers grow by at most 0.04 a day at 35 °C. 200 kg flush 10 m³ at just that rate.
+pub fn slow_village() -> Plan {
+  var plan = village()
+  plan.methane_formers.max_growth_per_day = 0.12
+  plan.methane_formers.half_saturation_g_per_l = 10.0
+  plan.methane_formers.decay_per_day = 0.0
+  plan
+}
+
+// These methane formers outlast the acid formers, so gas runs short well before the tank stops.
+pub fn hardy_village() -> Plan {
+  var plan = village()
+  plan.methane_formers.max_growth_per_day = 1.0
+  plan
 }
 
 // As its feed grows, gas falls while the slow acid formers are flushed out, and then rises again on
@@ -32,6 +55,14 @@ pub fn two_humped_village() -> Plan {
   plan.acid_formers.max_growth_per_day = 0.15
   plan.methane_formers.max_growth_per_day = 0.6
   plan
+}
+
+pub fn first_tank_in_january(plan: Plan) -> Conditions {
+  Conditions {
+    tank_m3: plan.tank_sizes_m3[0],
+    dung_kg_per_day: plan.dung_kg_per_day(:january),
+    temperature_c: plan.temperatures_c[0],
+  }
 }
 
 type Level = Int where 1 <= it <= 40
