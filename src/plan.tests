@@ -1,4 +1,4 @@
-import ./samples { refusal_of, village_json, village_json_with, with_gas_factor }
+import ./samples { refusal_of, replace_once, village_json }
 
 test "the example is read, with January first" {
   plan = parse_plan(village_json())
@@ -10,7 +10,9 @@ test "the example is read, with January first" {
 expect Month.all.sum(month => month.days) == 365
 
 // Returns the message for the example with one piece of its text replaced.
-fn refusal(before: Str, after: Str) -> Text { refusal_of(village_json().replace(before, after)) }
+fn refusal(before: Str, after: Str) -> Text {
+  refusal_of(replace_once(village_json(), before, after))
+}
 
 test "a figure that's out of range is refused by name" {
   expect refusal(": 200", ": 0") == `"feed.dung_kg_per_day": must be above 0`
@@ -42,11 +44,11 @@ test "a misspelled or missing name is refused" {
 test "dung and washing are each one number, or twelve from January" {
   twelve = "[1, 2, 3, 4, 5, 6, 7, 8, 9, 10, 11, 12]"
   month = each(Month.all)
-  seasonal_dung = parse_plan(village_json_with(dung: twelve))
+  seasonal_dung = parse_plan(replace_once(village_json(), ": 200", ": {twelve}"))
   expect seasonal_dung.dung_kg_per_day(month) == F64(Int(month) + 1)
   expect seasonal_dung.wash_litres_per_day(month) == 300.0
 
-  seasonal_washing = parse_plan(village_json_with(litres: twelve))
+  seasonal_washing = parse_plan(replace_once(village_json(), ": 300", ": {twelve}"))
   expect seasonal_washing.dung_kg_per_day(month) == 200.0
   expect seasonal_washing.wash_litres_per_day(month) == F64(Int(month) + 1)
 }
@@ -67,19 +69,23 @@ test "any other list is refused by the figure's name" {
   }
 }
 
+const commented_factor = `// "gas_factor": 0.85`
+
 test "a gas factor is read, and is 1 if it's left out" {
-  expect parse_plan(village_json()) == parse_plan(with_gas_factor(village_json(), "1"))
-  (text, factor) = each(("5e-324", 5e-324), ("0.85", 0.85), ("1", 1.0), ("2", 2.0))
-  expect parse_plan(with_gas_factor(village_json(), text)).gas_factor == factor
+  example = parse_plan(village_json())
+  expect example.gas_factor == 1.0
+  (text, gas_factor) = each(("5e-324", 5e-324), ("0.85", 0.85), ("1", 1.0), ("2", 2.0))
+  source = replace_once(village_json(), commented_factor, `"gas_factor": ` + text)
+  expect parse_plan(source) == Plan { ..example, gas_factor }
 }
 
 test "any other gas factor is refused by name" {
   for factor in ["0", "-0", "1e-999", "-1", "2.01", "2.0000000000000004"] {
-    expect refusal_of(with_gas_factor(village_json(), factor))
+    expect refusal(commented_factor, `"gas_factor": ` + factor)
       == `"gas_factor": must be above 0 and at most 2`
   }
 
   for factor in ["1e999", `"NaN"`, `"1"`, `""`, "null", "true", "[1]", "[1{", 1".repeat(11)}]"] {
-    expect refusal_of(with_gas_factor(village_json(), factor)).starts_with(`"gas_factor"`)
+    expect refusal(commented_factor, `"gas_factor": ` + factor).starts_with(`"gas_factor"`)
   }
 }

@@ -7,7 +7,7 @@ import ./model {
 import ./plan { Positive, parse_plan }
 import ./samples {
   TippingTank, Variation, hardy_village, random_corrected_plan, random_plan, random_seasonal_plan,
-  village, village_json, village_json_with,
+  replace_once, village, village_json,
 }
 import ./sizing { assess_tank, assess_tanks }
 
@@ -345,6 +345,8 @@ test "it keeps them for any monthly figures" (dung: [Positive; 12], litres: [Pos
   check_printed_rules(plan)
 }
 
+const extreme_sizes: List<Positive> = [5e-324, 10.0, 1.7e308]
+
 test "it keeps them when one figure is absurdly large or small" {
   (name, usual) = each(
     ("dung_kg_per_day", "200"),
@@ -361,9 +363,9 @@ test "it keeps them when one figure is absurdly large or small" {
     ("acid_inhibition_g_per_l", "10"),
   )
   figure = each("5e-324", "1e-300", "1e-15", "1e15", "1e300", "1.7e308")
-  source = village_json_with(sizes: "[5e-324, 10, 1.7e308]")
-    .replace(`"` + name + `": ` + usual, `"` + name + `": ` + figure)
-  check_printed_rules(Plan { ..parse_plan(source), gas_factor: each(5e-324, 1.0, 2.0) })
+  source = replace_once(village_json(), "\"{name}\": {usual}", "\"{name}\": {figure}")
+  gas_factor = each(5e-324, 1.0, 2.0)
+  check_printed_rules(Plan { ..parse_plan(source), tank_sizes_m3: extreme_sizes, gas_factor })
 }
 
 test "it keeps them when a share or a temperature law is at the end of its range" {
@@ -378,8 +380,6 @@ test "it keeps them when a share or a temperature law is at the end of its range
     (`"lethal_c": 45`, `"lethal_c": 35.00000000000001`),
     ("[20, 23, 27", "[0, 100, 35"),
   )
-  expect village_json().contains(usual)
-  check_printed_rules(
-    parse_plan(village_json_with(sizes: "[5e-324, 10, 1.7e308]").replace(usual, extreme))
-  )
+  source = replace_once(village_json(), usual, extreme)
+  check_printed_rules(Plan { ..parse_plan(source), tank_sizes_m3: extreme_sizes })
 }

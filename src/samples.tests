@@ -1,4 +1,5 @@
-// Plans that the tests of several modules share.
+// Plans that the tests of several modules share. To make another, set the fields of one of these.
+// If a test is about a plan's text, such as one that's refused, edit that with `replace_once`.
 import random
 import ./digester { Conditions }
 import ./plan { Celsius, Feed, Microbes, Month, Plan, Positive, WashWater, parse_plan }
@@ -7,17 +8,11 @@ const village_bytes: [u8] = embed "../examples/village.json"
 
 pub fn village_json() -> Text { village_bytes.utf8_lossy() }
 
-// The example, with other JSON for these three figures.
-pub fn village_json_with(dung: Str = "200", litres: Str = "300", sizes: Str = "[10]") -> Text {
-  village_json()
-    .replace(`"dung_kg_per_day": 200`, `"dung_kg_per_day": ` + dung)
-    .replace(`"litres_per_day": 300`, `"litres_per_day": ` + litres)
-    .replace("[2, 6, 8, 10, 14]", sizes)
-}
+// Unlike `replace`, this can't silently miss, or hit twice, once the example is reworded.
+pub fn replace_once(source: Str, before: Str, after: Str) -> Text {
+  require source.count(before) == 1
 
-// Adds this JSON to a plan's, as its gas factor.
-pub fn with_gas_factor(source: Str, factor: Str) -> Text {
-  source.replace(`"acid_inhibition`, `"gas_factor": ` + factor + `, "acid_inhibition`)
+  source.replace(before, after)
 }
 
 // Returns the error that the adviser would see, or "accepted".
