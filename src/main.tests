@@ -2,7 +2,8 @@
 import json
 import server/scenarios { CommandResult, run_command, start_command }
 import ./samples {
-  hardy_village, replace_once, slow_village, two_humped_village, village, village_json,
+  hardy_village, overheated_village, replace_once, slow_village, two_humped_village, village,
+  village_json,
 }
 
 fn with_tool(scene: fn()) {
@@ -36,6 +37,13 @@ test "the example's whole report, from a file or from standard input" with scena
     == saved_report("village.out")
 }
 
+test "a plan's comments are skipped, whatever they hold" with scenarios {
+  plain = json.encode(Plan { ..village(), tank_sizes_m3: [10.0, 6.0, 10.0] })
+  source = replace_once(plain, `,"gas_factor":1`, ` /* "gas_factor": 0.5, */ `)
+  expect run("-", input: "// Anand, 2027\n{source} // no /* here\n")
+    == saved_report("commented.out")
+}
+
 test "each month of the report has its own dung and washing" with scenarios {
   var plan = Plan { ..village(), tank_sizes_m3: [10.0] }
   plan.feed.dung_kg_per_day =
@@ -60,6 +68,12 @@ test "--solutions lists an unstable solution's gas, and still doesn't count it" 
   expect report.contains("January    20.0  working      113.4     3.66        3.19  yes")
 }
 
+test "--solutions lists each month's solutions, on that month's dung" with scenarios {
+  var plan = Plan { ..village(), tank_sizes_m3: [6.0] }
+  plan.feed.dung_kg_per_day = :by_month(List.filled_by(12, i => if i == 0 { 400.0 } else { 200.0 }))
+  expect run_plan(plan, "--solutions") == saved_report("solutions.out", exit_code: 1)
+}
+
 test "the exit code is 1 if no tank is adequate" with scenarios {
   ran = run_plan(Plan { ..village(), tank_sizes_m3: [6.0, 2.0] })
   expect ran.exit_code == 1 and not ran.stdout.contains("Recommended")
@@ -68,8 +82,12 @@ test "the exit code is 1 if no tank is adequate" with scenarios {
     .ends_with("doesn't in any month.\n")
 }
 
+test "a month that's too hot to work isn't met, though it needs no gas" with scenarios {
+  expect run_plan(overheated_village()) == saved_report("too_hot.out", exit_code: 1)
+}
+
 test "a tank at its tipping point is printed as unsolved, and isn't recommended" with scenarios {
-  var plan = Plan { ..slow_village(), temperatures_c: List.filled(12, 35.0), tank_sizes_m3: [10.0] }
+  var plan = slow_village()
   plan.wash_water.hot_c = 35.0
   ran = run_plan(plan)
   expect ran.exit_code == 1
@@ -77,9 +95,17 @@ test "a tank at its tipping point is printed as unsolved, and isn't recommended"
   expect run_plan(Plan { ..plan, tank_sizes_m3: [10.01] }).exit_code == 0
 }
 
+test "only the month that's at the tipping point is unsolved" with scenarios {
+  var plan = slow_village()
+  plan.feed.dung_kg_per_day =
+    :by_month([190.0, 190.0, 190.0, 190.0, 190.0, 200.0, 210.0, 190.0, 190.0, 190.0, 190.0, 190.0])
+  plan.wash_water.litres_per_day = :all_year(100.0)
+  expect run_plan(plan) == saved_report("unsolved.out", exit_code: 1)
+}
+
 test "a tipping tank is unsolved even if its microbes need very little acid" with scenarios {
   // The two constants stay equal, so 200 kg is still the tipping point.
-  var plan = Plan { ..slow_village(), temperatures_c: List.filled(12, 35.0), tank_sizes_m3: [10.0] }
+  var plan = slow_village()
   plan.feed.dung_kg_per_day = :all_year(each(200.0, 200.00000005))
   plan.methane_formers.half_saturation_g_per_l = 6e-7
   plan.acid_inhibition_g_per_l = 6e-7
@@ -111,6 +137,11 @@ test "a schedule that recommends no tank says what each month lacks" with scenar
   plan.feed.dung_kg_per_day =
     :by_month([200.0, 200.0, 200.0, 200.0, 200.0, 200.0, 120.5, 200.0, 200.0, 200.0, 200.0, 200.0])
   expect run_plan(plan, "--schedule 48") == saved_report("schedule_short.out", exit_code: 1)
+}
+
+test "no feed will do in a month that's too hot to work" with scenarios {
+  expect run_plan(overheated_village(), "--schedule 5")
+    == saved_report("schedule_too_hot.out", exit_code: 1)
 }
 
 test "a schedule moves to a second run of good feeds when the first is too short" with scenarios {
@@ -194,6 +225,15 @@ test "a hot month is warned of too, and so is a rise from December to January" w
   expect run_plan(plan) == saved_report("weather_hot.out")
 }
 
+test "a rise of exactly a quarter isn't named, and one just over it is" with scenarios {
+  var plan = Plan { ..village(), tank_sizes_m3: [10.0] }
+  plan.feed.dung_kg_per_day = :by_month([
+    100.32, 125.4, 156.76, 120.0, 120.0, 120.0, 120.0, 120.0, 120.0, 120.0, 120.0, 120.0,
+  ])
+  plan.wash_water.litres_per_day = :all_year(150.0)
+  expect run_plan(plan) == saved_report("quarter_rise.out")
+}
+
 test "a schedule warns of a sudden rise and of the weather, on its own feeds" with scenarios {
   var plan = Plan { ..village(), tank_sizes_m3: [14.0], acid_inhibition_g_per_l: 1.0 }
   plan.wash_water.litres_per_day =
@@ -234,6 +274,13 @@ test "a comment that's never closed exits with 2, and is called that" with scena
   expect ran.stderr.contains("never closed")
 }
 
+test "a misspelled name exits with 2, and the right one is offered" with scenarios {
+  expect run("-", input: replace_once(village_json(), "hot_c", "hot")) == CommandResult {
+    exit_code: 2,
+    stderr: "digester: bad plan: \"wash_water.hot\": isn't allowed here. Did you mean hot_c?\n",
+  }
+}
+
 test "a bad list of monthly figures exits with 2, and is named" with scenarios {
   too_few = replace_once(village_json(), ": 300", ": [300{", 300".repeat(10)}]")
   expect run("-", input: too_few) == CommandResult {
@@ -255,6 +302,12 @@ test "a bad gas factor exits with 2, and is named" with scenarios {
     exit_code: 2,
     stderr: "digester: bad plan: \"gas_factor\": must be above 0 and at most 2\n",
   }
+}
+
+test "a null gas factor exits with 2, and isn't taken as left out" with scenarios {
+  source = replace_once(village_json(), `// "gas_factor": 0.85`, `"gas_factor": null`)
+  ran = run("-", input: source)
+  expect ran.exit_code == 2 and ran.stdout == "" and ran.stderr.contains("gas_factor")
 }
 
 test "the slack is a whole number from 0 to 100,000" with scenarios {

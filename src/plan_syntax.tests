@@ -1,4 +1,5 @@
-import ./samples { refusal_of, village_json }
+import ./plan { parse_plan }
+import ./samples { refusal_of, replace_once, village_json }
 
 test "wherever a comment is left open, the error says so, and where it begins" {
   lines = village_json().lines().map(line => "{line}")
@@ -62,4 +63,10 @@ test "a plan that only lacks a comment's end is always told so" (marks: List<Mar
   if refusal_of(source) != "accepted" and refusal_of(source + " */") == "accepted" {
     expect refusal_of(source).ends_with("is never closed")
   }
+}
+
+test "a comment that's left open hides a gas factor, if a later one closes it" {
+  hidden = `/* metered "gas_factor": 0.85, /* Haldane's */`
+  source = replace_once(village_json(), `// "gas_factor": 0.85,`, hidden)
+  expect parse_plan(source).gas_factor == 1.0
 }

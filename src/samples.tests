@@ -27,7 +27,7 @@ pub fn village() -> Plan {
 
 // Methane formers grow by at most 0.04 a day at 35 °C. 200 kg flush 10 m³ at just that rate.
 pub fn slow_village() -> Plan {
-  var plan = village()
+  var plan = Plan { ..village(), temperatures_c: List.filled(12, 35.0), tank_sizes_m3: [10.0] }
   plan.methane_formers.max_growth_per_day = 0.12
   plan.methane_formers.half_saturation_g_per_l = 10.0
   plan.methane_formers.decay_per_day = 0.0
@@ -38,6 +38,16 @@ pub fn slow_village() -> Plan {
 pub fn hardy_village() -> Plan {
   var plan = village()
   plan.methane_formers.max_growth_per_day = 1.0
+  plan
+}
+
+// May kills the methane formers, and June the acid formers too. Neither month's water needs
+// heating.
+pub fn overheated_village() -> Plan {
+  var plan = Plan { ..village(), tank_sizes_m3: [14.0] }
+  plan.temperatures_c[4] = 46.0
+  plan.temperatures_c[5] = 50.0
+  plan.wash_water.hot_c = 30.0
   plan
 }
 
