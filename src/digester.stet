@@ -157,16 +157,6 @@ pub spec fn methane_in_slurry(feed: Feed, dung_kg_per_day: F64) -> F64 {
     * 0.35 / 1000.0
 }
 
-// Water adds no methane, so that's just what the dung holds, apart from rounding.
-pub proof fn slurry_holds_what_dung_does(feed: Feed, dung_kg_per_day: F64) {
-  require 0.0 <= dung_kg_per_day <= 1e15, feed.water_litres_per_kg <= 1e15
-  require feed.acids_g_per_kg <= 1e15, feed.degradable_g_per_kg <= 1e15
-
-  claim methane_in_slurry(feed, dung_kg_per_day)
-    <= dung_kg_per_day * (feed.acids_g_per_kg + feed.degradable_g_per_kg) * 0.00035 * 1.000000000001
-      + 1e-12
-}
-
 // The solution makes no more methane than was fed in.
 pub spec fn is_within_feed(plan: Plan, conditions: Conditions, solution: Solution) -> Bool {
   0.0 <= solution.methane_m3_per_day <= methane_in_slurry(plan.feed, conditions.dung_kg_per_day)

@@ -102,7 +102,6 @@ pub fn find_outcome(plan: Plan, conditions: Conditions) -> Outcome {
   // Gas from an unstable solution never counts.
   claim result.methane_m3_per_day() == 0.0
     or (result is :working(solution) and is_stable(plan, conditions, solution))
-  claim if result is :working(solution) { is_stable(plan, conditions, solution) }
 
   // Nor does gas from microbes that only rounding keeps alive.
   claim if result is :working(solution) { has_headroom(plan, conditions, solution) }

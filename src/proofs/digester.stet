@@ -54,6 +54,16 @@ proof fn more_cod_more_gas(litres: F64, made: F64, fed: F64) {
   claim 0.0 <= litres * made * 0.35 / 1000.0 <= litres * fed * 0.35 / 1000.0
 }
 
+// Water adds no methane, so that's just what the dung holds, apart from rounding.
+pub proof fn slurry_holds_what_dung_does(feed: Feed, dung_kg_per_day: F64) {
+  require 0.0 <= dung_kg_per_day <= 1e15, feed.water_litres_per_kg <= 1e15
+  require feed.acids_g_per_kg <= 1e15, feed.degradable_g_per_kg <= 1e15
+
+  claim methane_in_slurry(feed, dung_kg_per_day)
+    <= dung_kg_per_day * (feed.acids_g_per_kg + feed.degradable_g_per_kg) * 0.00035 * 1.000000000001
+      + 1e-12
+}
+
 proof fn more_dung_flushes_faster(less: F64, more: F64, litres: F64, tank_m3: F64) {
   require 0.0 < less <= more, litres >= 1.0
 
