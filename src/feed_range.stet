@@ -10,10 +10,12 @@ import ./tank_year { demand_m3_per_day }
 
 part proofs/feed_range
 
+// Only the code uses this name. Claims and spec functions write 100_000 on purpose, so that a slip
+// here fails their proofs, and doesn't change what they promise.
 const max_feed_kg = 100_000
 
 // How many kilograms the daily feed may be off.
-pub type Slack = Int where 0 <= it <= 100_000
+pub type Slack = Int where 0 <= it <= max_feed_kg
 
 pub type WholeFeed = Int where 1 <= it <= max_feed_kg
 

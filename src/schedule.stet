@@ -17,6 +17,7 @@ pub data Feeding {
 }
 
 // The month has the dung for a feed that may be off by `slack` and still heat the water.
+// The limit is written out on purpose, so that it doesn't follow the code's `max_feed_kg`.
 pub spec fn can_be_fed(plan: Plan, tank_m3: F64, month: Month, slack: Slack) -> Bool {
   any feed in 1..=100_000 {
     F64(feed) <= plan.dung_kg_per_day(month)

@@ -23,7 +23,7 @@ proof fn no_more_working_feeds(plan: Plan, tank_m3: F64, month: Month, from: Who
 
   require outpaces_methane_formers(plan, conditions, max_growth_of(plan, plan.temperature(month)))
 
-  claim every kg in from..=max_feed_kg {
+  claim every kg in from..=100_000 {
     find_outcome(plan, conditions_on(plan, tank_m3, month, kg)) is not :working(_)
   } by {
     spec more = conditions_on(plan, tank_m3, month, kg)
