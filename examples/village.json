@@ -39,9 +39,10 @@
     "lethal_c": 45
   },
 
-  // If a nearby digester's meter shows, say, 0.85 times the gas that the model gives for it, the line
-  // below corrects every month's gas by as much, though never to more than the dung holds. The
-  // factor is above 0 and at most 2. It's 1 if it's left out, as it is here.
+  // If a nearby digester gives, say, 0.85 times the methane that the model gives for it, the line
+  // below corrects every month's methane by as much, though never to more than the feed holds.
+  // A meter reads biogas, which is only about 60% methane, so count just that share of its reading.
+  // The factor is above 0 and at most 2. It's 1 if it's left out, as it is here.
   // "gas_factor": 0.85,
 
   // Haldane's constant. The lower it is, the more acid slows the methane formers.

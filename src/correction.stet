@@ -1,4 +1,4 @@
-// Corrects the model's gas by what a nearby digester really gives.
+// Corrects the model's methane by how much methane a nearby digester really gives.
 import ./digester {
   Conditions, Solution, find_solutions, methane_in_slurry, most_methane_m3_per_day,
 }

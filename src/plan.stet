@@ -76,7 +76,7 @@ pub data Plan is Json {
   acid_formers: Microbes,
   methane_formers: Microbes,
   acid_inhibition_g_per_l: Positive,
-  gas_factor: GasFactor = 1.0,  // What a nearby digester gives, as a multiple of the model's gas.
+  gas_factor: GasFactor = 1.0,  // A nearby digester's methane (not its biogas) over the model's.
 }
 
 // Reads JSON that may have comments. A misspelled or missing figure is an error, since a default
