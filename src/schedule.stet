@@ -75,6 +75,7 @@ pub fn Schedule.is_met_all_year(self) -> Bool { @feedings.all(feeding => feeding
 pub fn schedule_tank(plan: Plan, tank_m3: F64, slack: Slack) -> Schedule {
   claim identical(result.year.tank_m3, tank_m3)
   claim result.is_met_all_year() == can_be_fed_all_year(plan, tank_m3, slack)
+  claim every entry in result.year.months { entry.is_assessed(plan) }
   claim every month: Month {
     feeding = schedule_month(plan, tank_m3, month, slack)
     fed = assess_month(plan, tank_m3, month, feeding.fed_kg)

@@ -5,6 +5,7 @@ import ./outcome { find_outcome }
 import ./plan { Month, Plan, distinct_sizes }
 import ./tank_year { TankMonth, TankYear, assess_year, demand_m3_per_day }
 
+// The tank in this month, on all of the plan's dung.
 pub spec fn conditions_in(plan: Plan, tank_m3: F64, month: Month) -> Conditions {
   claim identical(result.tank_m3, tank_m3)
   claim result.dung_kg_per_day == plan.dung_kg_per_day(month)
@@ -60,6 +61,8 @@ pub fn Sizing.recommended(self) -> read TankYear? {
 
 pub fn assess_tanks(plan: Plan) -> Sizing {
   claim identical(result.tanks, distinct_sizes(plan).map(size => assess_tank(plan, size)))
+  claim (result.recommended() is not none)
+    == any size in plan.tank_sizes_m3 { heats_water_all_year(plan, size) }
 
   // The recommended tank is the smallest listed one that heats the water all year, if there's any.
   claim if result.recommended() is some(chosen) {
